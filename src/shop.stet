@@ -1,0 +1,183 @@
+// A fish shop: its purse, the fish on its ice and its restaurant orders. The player and every rival
+// run one by the same rules.
+import ./calendar { Day }
+import ./fish { Crate, Freshness, Kilos, Pounds, Species, next_morning }
+
+// A restaurant pays for each kilo as it's delivered, and adds the bonus with the last one. `kg` is
+// what it still wants, and `freshness` is the worst that it accepts.
+pub data Order {
+  restaurant: Text,
+  species: Species,
+  kg: Kilos,
+  freshness: Freshness,
+  pounds_per_kg: Pounds,
+  bonus: Pounds,
+  due: Day,
+}
+
+pub fn Order.accepts(self, crate: Crate) -> Bool {
+  crate.species == @species and crate.freshness.days >= @freshness.days
+}
+
+// `order` is as it stood before the day's trade.
+pub data Delivery { order: Order, kg: Kilos, pounds: Pounds }
+
+pub fn Delivery.is_complete(self) -> Bool { @kg == @order.kg }
+
+// One day's trade. There's a delivery for every order, even if it got nothing.
+pub data Takings { deliveries: List<Delivery>, counter: List<Crate>, spoiled: List<Crate> }
+
+pub fn Takings.pounds(self) -> Int {
+  @deliveries.sum(delivery => delivery.pounds) + @counter.sum(sold => sold.market_value())
+}
+
+pub fn total_kg(crates: [Crate]) -> Int { crates.sum(crate => crate.kg) }
+
+pub fn delivered_kg(deliveries: [Delivery]) -> Int { deliveries.sum(delivery => delivery.kg) }
+
+spec fn weight(crates: [Crate]) -> Int { crates.sum(crate => crate.kg) }
+
+spec fn weight_delivered(deliveries: [Delivery]) -> Int { deliveries.sum(delivery => delivery.kg) }
+
+pub type Shop {
+  pub readonly opening_purse: Pounds,
+  pub readonly purse: Pounds,
+  pub readonly stock: List<Crate> = [],
+  pub readonly orders: List<Order> = [],
+}
+
+pub fn Shop.new(purse: Pounds) -> Shop { Shop { opening_purse: purse, purse } }
+
+pub fn Shop.profit(self) -> Int { @purse - @opening_purse }
+
+pub fn Shop.take_order(edit self, take order: Order) { @orders.push(order) }
+
+pub fn Shop.buy(edit self, crate: Crate, price: Pounds) {
+  proved require price <= @purse
+  claim @purse == old @purse - price
+  claim @stock == old @stock + [crate]
+
+  @purse -= price
+  @stock.push(crate)
+}
+
+// Trades for a day. Restaurants are served first, then the counter, and what's left ages overnight.
+pub fn Shop.trade(edit self, day: Day) -> Takings {
+  // Every kilo is delivered, sold over the counter, spoiled or still on ice.
+  claim weight(old @stock)
+    == weight_delivered(result.deliveries)
+      + weight(result.counter)
+      + weight(result.spoiled)
+      + weight(@stock)
+  claim @purse == old @purse + result.pounds()
+  claim @purse >= old @purse
+
+  // Restaurants get the oldest fish that they accept, and walk-in customers pick the freshest.
+  @stock.sort_by(crate => crate.freshness.days)
+  var deliveries = List<Delivery>()
+  for order in @orders {
+    invariant weight(@stock) + weight_delivered(deliveries) == weight(old @stock)
+
+    deliveries.push(deliver(edit @stock, order))
+  }
+
+  @stock.reverse()
+  var counter = List<Crate>()
+  for species in Species.all {
+    invariant weight(@stock) + weight_delivered(deliveries) + weight(counter) == weight(old @stock)
+
+    counter.append(draw(edit @stock, species, :tired, day.scale(species.counter_kg)))
+  }
+
+  spoiled = age_overnight(edit @stock)
+  takings = Takings { deliveries, counter, spoiled }
+  @orders = takings.deliveries.filter_map(delivery => still_open(delivery, day))
+  @purse += takings.pounds()
+  takings
+}
+
+// Takes up to `wanted` kilos from the front of the stock, of fish that's at least this fresh.
+fn draw(edit stock: List<Crate>, species: Species, worst: Freshness, wanted: Kilos) -> List<Crate> {
+  claim weight(stock) + weight(result) == weight(old stock)
+  claim weight(result) <= wanted
+
+  var drawn = List<Crate>(), left = wanted
+  for edit crate in stock {
+    invariant weight(stock) + weight(drawn) == weight(old stock)
+    invariant weight(drawn) + left == wanted
+
+    kg = min(crate.kg, left)
+    if kg > 0 and crate.species == species and crate.freshness.days >= worst.days {
+      drawn.push(Crate { ..crate, kg })
+      crate.kg -= kg
+      left -= kg
+    }
+  }
+
+  drawn
+}
+
+fn deliver(edit stock: List<Crate>, order: Order) -> Delivery {
+  claim weight(stock) + result.kg == weight(old stock)
+  claim result.kg <= order.kg
+
+  kg = total_kg(draw(edit stock, order.species, order.freshness, order.kg))
+  bonus = if kg == order.kg { order.bonus } else { 0 }
+  Delivery { order, kg, pounds: kg * order.pounds_per_kg + bonus }
+}
+
+fn still_open(delivery: Delivery, today: Day) -> Order? {
+  if delivery.is_complete() or Int(delivery.order.due) <= Int(today) { return none }
+  Order { ..delivery.order, kg: delivery.order.kg - delivery.kg }
+}
+
+// Returns what spoiled. Empty crates are thrown out.
+fn age_overnight(edit stock: List<Crate>) -> List<Crate> {
+  claim weight(stock) + weight(result) == weight(old stock)
+
+  var kept = List<Crate>(), spoiled = List<Crate>()
+  for at, crate in stock {
+    invariant weight(kept) + weight(spoiled) == weight(stock[..at])
+
+    if crate.kg == 0 { continue }
+    if next_morning(crate.freshness) is some(freshness) {
+      kept.push(Crate { ..crate, freshness })
+    } else {
+      spoiled.push(crate)
+    }
+  }
+
+  stock = kept
+  spoiled
+}
+
+// How many more kilos this order needs than the shop has on ice for it.
+pub fn Shop.shortfall(self, order: Order) -> Kilos {
+  max(order.kg - total_kg(@stock.filter(crate => order.accepts(crate))), 0)
+}
+
+// What some fish will bring in, and how much of it goes to restaurants and over the counter.
+pub data Outlook { pounds: Int = 0, order_kg: Int = 0, counter_kg: Int = 0 }
+
+// What this crate would add to the rest of the week's trade, if no more orders or fish came in.
+pub fn Shop.appraise(self, crate: Crate, today: Day) -> Outlook {
+  before = outlook(self, today)
+  after = outlook(Shop { ..self, stock: @stock + [crate] }, today)
+  Outlook {
+    pounds: after.pounds - before.pounds,
+    order_kg: after.order_kg - before.order_kg,
+    counter_kg: after.counter_kg - before.counter_kg,
+  }
+}
+
+fn outlook(take shop: Shop, today: Day) -> Outlook {
+  var total = Outlook {}
+  for day in Day.all[Int(today)..] {
+    takings = shop.trade(day)
+    total.pounds += takings.pounds()
+    total.order_kg += delivered_kg(takings.deliveries)
+    total.counter_kg += total_kg(takings.counter)
+  }
+
+  total
+}

@@ -1,0 +1,78 @@
+fn cod(kg: Kilos, freshness: Freshness) -> Crate { Crate { species: :cod, kg, freshness } }
+
+fn cod_order(kg: Kilos, freshness: Freshness, due: Day) -> Order {
+  Order {
+    restaurant: "The Anchor",
+    species: :cod,
+    kg,
+    freshness,
+    pounds_per_kg: 10,
+    bonus: 15,
+    due,
+  }
+}
+
+fn shop_with(stock: [Crate], orders: [Order]) -> Shop {
+  Shop { opening_purse: 100, purse: 100, stock: copy stock, orders: copy orders }
+}
+
+test "an order is served before the counter, and what's left ages" {
+  var shop = shop_with([cod(15, :prime)], [cod_order(8, :fair, :monday)])
+  takings = shop.trade(:monday)
+  expect takings.deliveries[0].pounds == 8 * 10 + 15
+  expect takings.counter == [cod(5, :prime)]
+  expect shop.stock == [cod(2, :bright)] and shop.orders.is_empty()
+  expect shop.profit() == 95 + 5 * 7
+}
+
+test "part of an order earns no bonus, and the rest stays open until it's due" {
+  var shop = shop_with([cod(3, :prime)], [cod_order(8, :fair, :tuesday)])
+  expect shop.trade(:monday).pounds() == 30
+  expect shop.orders == [cod_order(5, :fair, :tuesday)]
+  expect shop.trade(:tuesday).pounds() == 0
+  expect shop.orders.is_empty()
+}
+
+test "a restaurant refuses old fish, and what the counter can't sell spoils" {
+  var shop = shop_with([cod(8, :tired)], [cod_order(8, :fair, :monday)])
+  expect shop.shortfall(shop.orders[0]) == 8
+  takings = shop.trade(:monday)
+  expect delivered_kg(takings.deliveries) == 0 and takings.pounds() == 5 * 4
+  expect takings.spoiled == [cod(3, :tired)] and shop.stock.is_empty()
+}
+
+test "restaurants get the oldest fish that they accept, and the counter the freshest" {
+  stock = [cod(5, :prime), cod(5, :tired), cod(5, :fair)]
+  var shop = shop_with(stock, [cod_order(5, :fair, :monday)])
+  takings = shop.trade(:monday)
+  expect takings.counter == [cod(5, :prime)] and takings.spoiled == [cod(5, :tired)]
+}
+
+test "fish that the week has no days left for is worth nothing" {
+  shop = shop_with([], [])
+  expect shop.appraise(cod(30, :prime), :saturday) == Outlook { pounds: 130, counter_kg: 20 }
+  expect shop.appraise(cod(30, :prime), :sunday) == Outlook { pounds: 70, counter_kg: 10 }
+}
+
+type SmallCrate = Crate where it.kg <= 40
+type SmallOrder = Order where 1 <= it.kg <= 40 and 18 <= it.pounds_per_kg <= 40 and it.bonus <= 50
+
+test "an appraisal is what buying the crate really adds" (
+  stock: List<SmallCrate>,
+  order: SmallOrder,
+  crate: SmallCrate,
+  today: Day,
+) {
+  var without = shop_with(stock.map(held => Crate { ..held }), [order])
+  appraisal = without.appraise(crate, today)
+  var bought = copy without
+  bought.buy(crate, 0)
+  for day in Day.all[Int(today)..] {
+    _ = without.trade(day)
+    _ = bought.trade(day)
+  }
+
+  expect appraisal.pounds == bought.purse - without.purse and appraisal.pounds >= 0
+  expect appraisal.order_kg >= 0 and appraisal.counter_kg >= 0
+  expect appraisal.order_kg + appraisal.counter_kg <= crate.kg
+}
