@@ -1,0 +1,144 @@
+// How a rival picks the price to bid at. A price can only be changed by a step that names its
+// reason, so the steps that the recap prints are the decision itself.
+import ./fish { Kilos, Pounds, percent_of }
+import ./persona { Persona }
+import ./room { seems_broke }
+
+// More near misses than this don't make a rival any angrier.
+const max_grudge = 3
+
+// All that a rival weighs up about one crate.
+pub data Situation {
+  // What the crate would earn in the rival's shop.
+  worth: Pounds,
+  // What the order that this crate suits still needs, or 0 if it suits none.
+  needed_kg: Kilos = 0,
+  // How much of the later lots suits that order.
+  to_come_kg: Kilos = 0,
+  // What the rival expects to pay for its other orders later this morning.
+  other_orders_cost: Pounds = 0,
+  // The lots that the rival has narrowly lost since last winning one.
+  near_misses: Size = 0,
+  budget_left: Pounds,
+  going_price: Pounds,
+  purse_guess: Pounds,
+}
+
+pub type Reason =
+  | margin
+  | room_pays_more
+  | room_pays_less
+  | running_short
+  | plenty_to_come
+  | beaten
+  | player_seems_broke
+  | not_worth_more
+  | saving_for_order
+  | out_of_money
+
+// A step takes the price from one amount to another.
+pub data Step { reason: Reason, from: Pounds, to: Pounds }
+
+pub fn Step.change(self) -> Int { @to - @from }
+
+// What has to be so for a reason to be an honest account of a step.
+spec fn is_honest(step: Step, facts: Situation) -> Bool {
+  rises = step.to > step.from
+  falls = step.to < step.from
+  match step.reason {
+    :margin => falls
+    :room_pays_more => rises and facts.going_price > step.from
+    :room_pays_less => falls and facts.going_price < step.from
+    :running_short => rises and facts.to_come_kg < facts.needed_kg
+    :plenty_to_come => falls and 0 < facts.needed_kg and facts.needed_kg < facts.to_come_kg
+    :beaten => rises and facts.near_misses > 0
+    :player_seems_broke => falls and facts.purse_guess < facts.going_price
+    :not_worth_more => falls and step.to == facts.worth
+    :saving_for_order => falls
+      and step.from + facts.other_orders_cost > facts.budget_left
+      and facts.other_orders_cost > 0
+    :out_of_money => falls and step.to == facts.budget_left
+  }
+}
+
+// The rival bids when the clock comes down to `limit`.
+pub type Plan {
+  pub readonly facts: Situation,
+  pub readonly steps: List<Step> = [],
+  pub readonly limit: Pounds,
+}
+  // The steps account for every pound between the crate's worth and the bid.
+  claim @limit == @facts.worth + @steps.sum(step => step.to - step.from)
+  claim every step in @steps { is_honest(step, @facts) }
+
+fn Plan.move_to(edit self, price: Pounds, reason: Reason) {
+  proved require price == @limit or is_honest(Step { reason, from: @limit, to: price }, @facts)
+  claim @limit == price and @facts == old @facts
+
+  if price != @limit { @steps.push(Step { reason, from: @limit, to: price }) }
+  @limit = price
+}
+
+fn Plan.cut(edit self, percent: Size, reason: Reason) {
+  proved require percent <= 100
+  proved require every to: Pounds {
+    if to < @limit { is_honest(Step { reason, from: @limit, to }, @facts) }
+  }
+
+  @move_to(@limit - percent_of(@limit, percent), reason)
+}
+
+pub fn decide(who: Persona, facts: Situation) -> Plan {
+  claim result.facts == facts
+  claim result.limit <= facts.budget_left
+  claim result.limit <= facts.worth
+
+  var plan = Plan { facts, limit: facts.worth }
+  if facts.worth == 0 { return plan }
+  plan.cut(who.margin, :margin)
+
+  gap = facts.going_price - plan.limit
+  if gap > 0 {
+    plan.move_to(plan.limit + percent_of(gap, who.learning), :room_pays_more)
+  } else {
+    plan.move_to(plan.limit - percent_of(-gap, who.learning), :room_pays_less)
+  }
+
+  is_running_short = facts.to_come_kg < facts.needed_kg
+  if is_running_short {
+    plan.move_to(plan.limit + percent_of(facts.worth, who.panic), :running_short)
+  } else if facts.needed_kg > 0 and facts.to_come_kg >= 2 * facts.needed_kg {
+    plan.cut(who.patience, :plenty_to_come)
+  }
+
+  grudge = who.temper * min(facts.near_misses, max_grudge)
+  plan.move_to(plan.limit + percent_of(facts.worth, grudge), :beaten)
+  plan.move_to(min(plan.limit, facts.worth), :not_worth_more)
+
+  // A rival who's running short can't risk waiting.
+  if not is_running_short and seems_broke(facts.purse_guess, facts.going_price) {
+    plan.cut(who.cunning, :player_seems_broke)
+  }
+
+  plan.move_to(min(plan.limit, facts.budget_left), :out_of_money)
+  if facts.needed_kg == 0 {
+    spare = max(facts.budget_left - facts.other_orders_cost, 0)
+    plan.move_to(min(plan.limit, spare), :saving_for_order)
+  }
+
+  plan
+}
+
+pub fn Plan.has(self, reason: Reason) -> Bool { @steps.any(step => step.reason == reason) }
+
+// The step that best explains the price. A lack of money overrides whatever came before it, and
+// otherwise it's the tactic that moved the price furthest. Returns none if only habit set it.
+pub fn Plan.main_step(self) -> Step? {
+  claim if result is some(step) { @steps.has(step) }
+
+  if @steps.last() is some(last) and last.reason is :out_of_money | :saving_for_order {
+    return last
+  }
+
+  @steps.filter(step => step.reason != :margin).max_by(step => step.change().abs())
+}
