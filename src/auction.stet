@@ -1,0 +1,112 @@
+// One morning's sale. The player's shop is deliberately not in here: all that an auction ever hears
+// from the player is a winning bid, so its rivals have nothing to peek at.
+import ./calendar { Day }
+import ./fish { Crate }
+import ./lot { Lot }
+import ./rival { Rival }
+import ./room { Buyer, Room, Sale }
+
+pub type Auction {
+  pub readonly day: Day,
+  pub readonly rivals: List<Rival>,
+  pub readonly room: Room,
+  pub readonly earlier: List<Lot> = [],
+  pub readonly lot: Lot,
+  pub readonly to_come: List<Crate>,
+}
+  claim @lot.plans.size == @rivals.size
+  // Any bid that a rival might make is one that it can pay.
+  claim if @lot.outcome is none {
+    every seat in 0..@rivals.size {
+      @lot.plans[seat].limit <= @rivals[seat].budget - @rivals[seat].spent
+    }
+  }
+
+pub fn Auction.new(
+  day: Day,
+  crates: [Crate],
+  take rivals: List<Rival>,
+  take room: Room,
+) -> Auction {
+  require crates.size > 0
+
+  lot = put_up(crates[0], crates[1..], rivals, room, day)
+  Auction { day, rivals, room, lot, to_come: copy crates[1..] }
+}
+
+// Every rival thinks again for each lot, knowing how the ones before it went.
+fn put_up(crate: Crate, later: [Crate], rivals: [Rival], room: Room, day: Day) -> Lot {
+  claim result.plans.size == rivals.size
+  claim every seat in 0..rivals.size {
+    result.plans[seat].limit <= rivals[seat].budget - rivals[seat].spent
+  }
+
+  Lot.new(crate, rivals.map(rival => rival.plan(crate, later, room, day)))
+}
+
+pub fn Auction.next_lot(edit self) {
+  require not @lot.is_open(), not @to_come.is_empty()
+  claim @earlier == old @earlier + [old @lot]
+
+  crate = @to_come.remove(0)
+  @earlier.push(replace(edit @lot, put_up(crate, @to_come, @rivals, @room, @day)))
+}
+
+pub fn Auction.is_over(self) -> Bool { not @lot.is_open() and @to_come.is_empty() }
+
+// The lots so far, including the one on the clock.
+pub fn Auction.lots(self) -> List<Lot> { @earlier + [@lot] }
+
+pub fn Auction.buyer(self, lot: Lot) -> Buyer? {
+  match try lot.outcome {
+    :won_by_player => :player
+    :won_by_rival(seat) => :rival(@rivals[seat].who)
+    :withdrawn => none
+  }
+}
+
+pub fn Auction.tick(edit self) {
+  // The rival who wins pays the price that was on the clock, and nobody else pays anything.
+  claim @rivals.size == (old @rivals).size
+  claim every seat in 0..@rivals.size {
+    has_won = (old @lot).outcome is none and @lot.outcome == :won_by_rival(seat)
+    paid = if has_won { (old @lot).price } else { 0 }
+    @rivals[seat].spent == (old @rivals)[seat].spent + paid
+      and @rivals[seat].shop.purse == (old @rivals)[seat].shop.purse - paid
+  }
+
+  if not @lot.is_open() { return }
+  @lot.tick()
+  if @lot.outcome is some(:won_by_rival(seat)) { @rivals[seat].win(@lot.crate, @lot.price) }
+  if not @lot.is_open() { @learn_from_sale() }
+}
+
+pub fn Auction.take_player_bid(edit self) {
+  proved require @lot.outcome is none
+  claim @lot.outcome == :won_by_player and @lot.price == (old @lot).price
+
+  @lot.take_player_bid()
+  @learn_from_sale()
+}
+
+fn Auction.learn_from_sale(edit self) {
+  proved require @lot.outcome is not none
+  claim @lot == old @lot and @rivals.size == (old @rivals).size
+  claim every seat in 0..@rivals.size {
+    @rivals[seat].spent == (old @rivals)[seat].spent
+      and @rivals[seat].shop.purse == (old @rivals)[seat].shop.purse
+  }
+
+  @room.observe(Sale { crate: @lot.crate, price: @lot.price, buyer: @buyer(@lot) })
+  for seat, plan in @lot.plans {
+    if @lot.outcome != :won_by_rival(seat) { @rivals[seat].lose(plan.limit, @lot.price) }
+  }
+}
+
+// The rivals go off to sell what they won.
+pub fn Auction.close(edit self) {
+  require @is_over()
+
+  for edit rival in @rivals { rival.trade(@day) }
+  @room.sleep()
+}
