@@ -3,7 +3,7 @@
 import ./fish { Crate, Pounds, percent_of }
 import ./tactics { Plan }
 
-const opening_percent = 150
+const opening_percent = 180
 const reserve_percent = 25
 
 // A rival is known by its seat, which is also the position of its plan.

@@ -1,6 +1,6 @@
 import ./tactics { Situation, decide }
 
-// Its market value is £70, so the clock runs from £105 down to £17.
+// Its market value is £70, so the clock runs from £126 down to £17.
 const cod = Crate { species: :cod, kg: 10, freshness: :prime }
 
 // The crate is worth so much to these rivals that each would spend its whole budget.
@@ -25,7 +25,7 @@ test "the keenest rival wins at its own limit" {
 test "a tie goes to the nearer seat" { expect ending([40, 62, 62]) == (:won_by_rival(1), 62) }
 
 test "nobody pays more than the opening price" {
-  expect ending([120, 300]) == (:won_by_rival(1), 105)
+  expect ending([130, 300]) == (:won_by_rival(1), 126)
 }
 
 test "a crate sells at the reserve, and is withdrawn if nobody will pay that" {

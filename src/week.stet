@@ -1,0 +1,125 @@
+// A week of mornings, which joins the player's shop to each day's auction.
+import random { Rng }
+import ./auction { Auction }
+import ./calendar { Day }
+import ./fish { Pounds }
+import ./harbor { Weather }
+import ./persona { Persona }
+import ./rival { Rival }
+import ./room { Buyer, Room }
+import ./shop { Shop, Takings }
+
+pub type Week {
+  pub readonly seed: Int,
+  pub readonly weather: Weather,
+  pub readonly shop: Shop,
+  pub readonly auction: Auction,
+  // What the player's shop sold, once today's auction has closed.
+  pub readonly takings: Takings? = none,
+}
+
+// Each of these has its own random numbers each day. If they shared them, the number of orders that
+// the player has would change the rivals' luck.
+type Chance = opening_purse | harbor | player | rivals
+
+fn dice(seed: Int, day: Day, chance: Chance) -> Rng {
+  random.stream(seed, Int(day) * Chance.all.size + Int(chance))
+}
+
+pub fn Week.new(seed: Int) -> Week {
+  var rng = dice(seed, :monday, :opening_purse)
+  shop = Shop.new(rng.between(120, 170))
+  dawn(seed, :monday, shop, Persona.all.map(who => Rival.new(who)), Room.new())
+}
+
+fn dawn(seed: Int, day: Day, take shop: Shop, take rivals: List<Rival>, take room: Room) -> Week {
+  var rng = dice(seed, day, :harbor)
+  landing = harbor.land(edit rng, day)
+
+  rng = dice(seed, day, :player)
+  harbor.place_orders(edit rng, edit shop, day, landing.crates)
+
+  rng = dice(seed, day, :rivals)
+  for edit rival in rivals { rival.start_morning(edit rng, day, landing.crates) }
+
+  auction = Auction.new(day, landing.crates, rivals, room)
+  Week { seed, weather: landing.weather, shop, auction }
+}
+
+pub fn Week.day(self) -> Day { @auction.day }
+
+pub fn Week.tick(edit self) {
+  claim @shop == old @shop
+
+  @auction.tick()
+}
+
+// Buys the lot at the price on the clock, and returns whether it did.
+pub fn Week.bid(edit self) -> Bool {
+  spec lot = old @auction.lot
+  claim result == (lot.outcome is none and lot.price <= (old @shop).purse)
+  claim if result {
+    @auction.lot.outcome == :won_by_player
+      and @auction.lot.price == lot.price
+      and @shop.purse == (old @shop).purse - lot.price
+      and @shop.stock == (old @shop).stock + [lot.crate]
+  }
+
+  // Nobody notices a bid that the player couldn't pay for.
+  claim if not result { identical(self, old self) }
+
+  if not @auction.lot.is_open() or @auction.lot.price > @shop.purse { return false }
+  @shop.buy(@auction.lot.crate, @auction.lot.price)
+  @auction.take_player_bid()
+  true
+}
+
+pub fn Week.next_lot(edit self) { @auction.next_lot() }
+
+// Whatever two players have in their shops, the same auction goes on in the same way for both.
+pub fn rivals_cannot_see_the_shop(take one: Week, take other: Week) -> ProofOnly<Bool> {
+  require one.auction.lot.is_open()
+  proved require identical(one.auction, other.auction)
+  claim result
+
+  one.tick()
+  other.tick()
+  if not one.auction.lot.is_open() and not one.auction.is_over() {
+    one.next_lot()
+    other.next_lot()
+  }
+
+  proof_only(identical(one.auction, other.auction))
+}
+
+// Everyone takes their fish back to their shop and trades for the day.
+pub fn Week.close_morning(edit self) {
+  require @takings is none
+
+  @auction.close()
+  @takings = @shop.trade(@day())
+}
+
+// Returns none after Sunday.
+pub fn Week.next_morning(self) -> Week? {
+  require @takings is not none
+
+  dawn(@seed, try @day().next(), @shop, @auction.rivals, @auction.room)
+}
+
+// What the player has paid this morning.
+pub fn Week.spent(self) -> Pounds {
+  @auction.lots().filter(lot => lot.outcome == :won_by_player).sum(lot => lot.price)
+}
+
+pub data Standing { buyer: Buyer, profit: Int }
+
+// The most profitable comes first, and the player wins a tie.
+pub fn Week.standings(self) -> List<Standing> {
+  var standings: List<Standing> = [Standing { buyer: :player, profit: @shop.profit() }]
+  for rival in @auction.rivals {
+    standings.push(Standing { buyer: :rival(rival.who), profit: rival.shop.profit() })
+  }
+
+  standings.sorted_by(standing => -standing.profit)
+}

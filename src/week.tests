@@ -1,0 +1,122 @@
+import ./fish { percent_of }
+import ./shop { Order }
+import ./tactics { Reason }
+
+// Plays out a morning for a player who bids at this share of each crate's worth to their shop.
+fn Week.play_morning(edit self, percent: Size) {
+  loop {
+    worth = @shop.appraise(@auction.lot.crate, @day()).pounds
+    while @auction.lot.is_open() {
+      if @auction.lot.price > percent_of(worth, percent) or not @bid() { @tick() }
+    }
+
+    if @auction.is_over() { return @close_morning() }
+    @next_lot()
+  }
+}
+
+fn play_week(seed: Int, percent: Size) -> Week {
+  var week = Week.new(seed)
+  loop {
+    week.play_morning(percent)
+    week = week.next_morning() else return week
+  }
+}
+
+test "a bid that the purse can't cover is refused until the price comes down" {
+  var week = Week.new(3)
+  price = week.auction.lot.price - 1
+  week.shop = Shop.new(price)
+  expect not week.bid()
+  week.tick()
+  expect week.bid() and week.shop.purse == 0 and week.spent() == price
+  expect not week.bid()
+}
+
+test "a seed always gives the same week" {
+  expect play_week(7, 70).standings() == play_week(7, 70).standings()
+  expect play_week(7, 70).standings() != play_week(8, 70).standings()
+}
+
+test "every pound is accounted for, and no rival overspends" (seed: Int, percent: u8) {
+  var week = Week.new(seed), mornings = 0
+  loop {
+    purse = week.shop.purse
+    week.play_morning(percent)
+    mornings += 1
+    takings = week.takings else panic("the morning has closed")
+    expect week.shop.purse == purse - week.spent() + takings.pounds()
+    for seat, rival in week.auction.rivals {
+      won = week.auction.lots().filter(lot => lot.outcome == :won_by_rival(seat))
+      expect won.sum(lot => lot.price) == rival.spent and rival.spent <= rival.budget
+    }
+
+    week = week.next_morning() else break
+  }
+
+  expect mornings == 7
+}
+
+// Buys one lot a morning at its opening price, whatever the shop needs.
+fn Week.play_blindly(edit self, wanted: Size) {
+  loop {
+    if @auction.earlier.size == wanted { expect @bid() }
+    while @auction.lot.is_open() { @tick() }
+    if @auction.is_over() { return @close_morning() }
+    @next_lot()
+  }
+}
+
+test "rivals treat two players alike who bid alike, whatever their purses and orders" (
+  seed: Int,
+  wanted: [u8; 7],
+) {
+  var poor = Week.new(seed), rich = Week.new(seed)
+  poor.shop = Shop.new(3000)
+  rich.shop = Shop.new(900_000)
+  rich.shop.take_order(Order {
+    restaurant: "The Palace",
+    species: :turbot,
+    kg: 500,
+    freshness: :tired,
+    pounds_per_kg: 90,
+    bonus: 900,
+    due: :sunday,
+  })
+
+  for number in wanted {
+    poor.play_blindly(number % 10)
+    rich.play_blindly(number % 10)
+    expect poor.auction.lots() == rich.auction.lots()
+    poor = poor.next_morning() else break
+    rich = rich.next_morning() else break
+  }
+}
+
+fn wins_in_twenty_weeks(percent: Size) -> Int {
+  List
+    .filled_by(20, seed => play_week(seed, percent))
+    .count(week => { week.standings()[0].buyer == :player })
+}
+
+test "judgment wins about half the time, and neither idling nor grabbing ever does" {
+  expect 6 <= wins_in_twenty_weeks(65) <= 14
+  expect wins_in_twenty_weeks(0) == 0 and wins_in_twenty_weeks(200) == 0
+}
+
+test "each of the rivals' tactics comes up in ordinary play" {
+  var seen = Set<Reason>()
+  for seed in 0..5 {
+    var week = Week.new(seed)
+    loop {
+      week.play_morning(70)
+      for lot in week.auction.lots() {
+        for plan in lot.plans { seen.extend(plan.steps.map(step => step.reason)) }
+      }
+
+      week = week.next_morning() else break
+    }
+  }
+
+  expect Reason.all.all(reason => seen.has(reason))
+}
