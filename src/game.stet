@@ -1,0 +1,94 @@
+// Which scene of the week the player is in, and what each input does there. It also sets the pace.
+import ./week { Week }
+
+const showing_time = 3s
+const sold_time = 2500ms
+
+// How long the clock takes from the opening price to the reserve, whatever the crate is worth.
+const fall_time = 10s
+
+pub type Scene =
+  // The crate is on show, and the clock hasn't started.
+  | showing
+  | bidding
+  | sold
+  | closed
+
+// A bid isn't one of these, since it has to be matched to what was on the screen. See `App.bid`.
+pub type Input = beat | proceed | pass | pause
+
+pub type Game {
+  pub readonly week: Week,
+  pub readonly scene: Scene = :showing,
+  pub readonly is_paused: Bool = false,
+  // Whether the player has tried to bid more than their purse for this lot.
+  pub readonly was_refused: Bool = false,
+}
+
+pub fn Game.new(seed: Int) -> Game { Game { week: Week.new(seed) } }
+
+// How long until the next beat, or none if the scene waits for the player.
+pub fn Game.beat_time(self) -> Duration? {
+  if @is_paused { return none }
+  lot = @week.auction.lot
+  match @scene {
+    :showing => showing_time
+    :bidding => fall_time / (lot.opening - lot.reserve + 1)
+    :sold => sold_time
+    :closed => none
+  }
+}
+
+pub fn Game.is_taking_bids(self) -> Bool { @scene == :bidding and not @is_paused }
+
+// Returns whether the player won the lot.
+pub fn Game.bid(edit self) -> Bool {
+  spec before = old @week
+  claim result
+    == ((old self).is_taking_bids()
+      and before.auction.lot.outcome is none
+      and before.auction.lot.price <= before.shop.purse)
+  claim if result {
+    @week.auction.lot.outcome == :won_by_player
+      and @week.shop.purse == before.shop.purse - before.auction.lot.price
+      and @week.shop.stock == before.shop.stock + [before.auction.lot.crate]
+  }
+
+  if not @is_taking_bids() or not @week.bid() { return false }
+  @scene = :sold
+  true
+}
+
+pub fn Game.note_refusal(edit self) {
+  claim identical(@week, old @week)
+
+  @was_refused = true
+}
+
+pub fn Game.handle(edit self, input: Input) {
+  if input == :pause { @is_paused = not @is_paused }
+  if @is_paused { return }
+  match (@scene, input) {
+    (:showing, :beat | :proceed) => @scene = :bidding
+    (:bidding, :beat) => @tick()
+    (:showing | :bidding, :pass) => while @scene != :sold { @tick() }
+    (:sold, :beat | :proceed) => @leave_lot()
+    else => {}
+  }
+}
+
+fn Game.tick(edit self) {
+  @week.tick()
+  if not @week.auction.lot.is_open() { @scene = :sold }
+}
+
+fn Game.leave_lot(edit self) {
+  @was_refused = false
+  if @week.auction.is_over() {
+    @week.close_morning()
+    @scene = :closed
+  } else {
+    @week.next_lot()
+    @scene = :showing
+  }
+}
