@@ -1,0 +1,157 @@
+// The auction hall: the crate, the clock, the lots to come, the rivals and the player's own shop.
+import extra/term_ui as ui
+import extra/tui { Style }
+import ./calendar { Day }
+import ./fish { Crate }
+import ./game { Game }
+import ./harbor
+import ./look { line, run }
+import ./shop { Order, Shop, total_kg }
+import ./week { Week }
+
+pub fn show(game: Game) {
+  ui.row(height: :fill, () => {
+    crate_panel(game.week)
+    clock_panel(game)
+    lots_panel(game.week)
+  })
+
+  ui.row(
+    height: :fit,
+    () => for seat in 0..game.week.auction.rivals.size { rival_panel(game, seat) },
+  )
+  shop_row(game.week)
+}
+
+// What the crate on the clock adds to the player's shop. Once the player has won it, that's over.
+fn appraisal(week: Week) -> shop.Outlook? {
+  lot = week.auction.lot
+  if lot.outcome == :won_by_player { none } else { week.shop.appraise(lot.crate, week.day()) }
+}
+
+fn crate_panel(week: Week) {
+  crate = week.auction.lot.crate
+  title = "Lot {week.auction.earlier.size + 1} of {week.weather.lots}"
+  ui.panel(title, width: :weighted(30), border_style: look.frame, () => {
+    ui.label(
+      "{crate.species.title.upper_ascii()}, {crate.kg} kg",
+      style: look.strong,
+      align: :center,
+    )
+    keeps = "{crate.freshness.title}, keeps {crate.freshness.days.with_noun("day", "days")}"
+    line([look.pips(crate.freshness), run(" {keeps}")], :center)
+    ui.spacer()
+    ui.label("Market value £{crate.market_value()}", align: :center)
+    if appraisal(week) is some(outlook) {
+      ui.label("Worth £{outlook.pounds} to you", style: look.notice, align: :center)
+      ui.label(prospects(crate, outlook), style: look.quiet, align: :center)
+    } else {
+      ui.label("It's yours!", style: look.good, align: :center)
+      ui.label("")
+    }
+  })
+}
+
+fn prospects(crate: Crate, outlook: shop.Outlook) -> Text {
+  unsold_kg = crate.kg - outlook.order_kg - outlook.counter_kg
+  match (outlook.order_kg > 0, unsold_kg > 0) {
+    (true, true) => "{outlook.order_kg} kg ordered, {unsold_kg} kg wasted"
+    (true, false) => "{outlook.order_kg} kg goes to your order"
+    (false, true) => "{unsold_kg} kg would be wasted"
+    (false, false) => "It all sells at the counter"
+  }
+}
+
+fn clock_panel(game: Game) {
+  week = game.week
+  lot = week.auction.lot
+  ui.panel("The clock", width: :weighted(26), border_style: look.frame, () => {
+    ui.spacer()
+    match lot.outcome {
+      none => offer(game)
+      some(:withdrawn) => verdict([run("Withdrawn at £{lot.price}")], "No bids.")
+      some(:won_by_player) => verdict([run("SOLD to you, £{lot.price}", look.good)], "")
+      some(:won_by_rival(_)) => {
+        name = look.buyer_name(week.auction.buyer(lot))
+        verdict([run("SOLD to "), name, run(", £{lot.price}")], "")
+      }
+    }
+  })
+}
+
+fn verdict(take headline: List<tui.Run>, remark: Str) {
+  line(headline, :center)
+  ui.label(remark, style: look.quiet, align: :center)
+}
+
+fn offer(game: Game) {
+  week = game.week
+  price = week.auction.lot.price
+  if game.scene == :showing { return verdict([run("Opening at £{price}")], "Get ready…") }
+
+  if price > week.shop.purse {
+    style = Style { ..look.bad, reverse: game.was_refused }
+    verdict([run("£{price} is over your purse", style)], "You have £{week.shop.purse}")
+  } else {
+    gain = week.shop.appraise(week.auction.lot.crate, week.day()).pounds - price
+    ui.label("SPACE buys at £{price}", style: look.strong, align: :center)
+    text = if gain < 0 { "You'd lose £{-gain}" } else { "You'd make £{gain}" }
+    ui.label(text, style: look.gain_style(gain), align: :center)
+  }
+}
+
+fn lots_panel(week: Week) {
+  ui.panel("To come", width: :fixed(24), border_style: look.frame, () => {
+    for crate in week.auction.to_come { line(crate_row(week.shop, crate)) }
+    if week.auction.to_come.is_empty() { ui.label("  That's the last.", style: look.quiet) }
+  })
+}
+
+// A star marks a crate that one of the player's orders needs.
+pub fn crate_row(shop: Shop, crate: Crate) -> List<tui.Run> {
+  is_needed = shop.orders.any(order => order.accepts(crate) and shop.shortfall(order) > 0)
+  [
+    run(if is_needed { "★ " } else { "  " }, look.notice),
+    run(look.crate_columns(crate), if is_needed { look.strong } else { look.plain }),
+    look.pips(crate.freshness),
+  ]
+}
+
+fn rival_panel(game: Game, seat: Size) {
+  auction = game.week.auction
+  rival = auction.rivals[seat]
+  has_won = auction.lot.outcome == :won_by_rival(seat)
+  style = Style { color: look.color_of(rival.who), bold: has_won, dim: not has_won }
+  ui.panel(rival.who.title, width: :fill, border_style: style, () => {
+    crates = auction.lots().count(lot => lot.outcome == :won_by_rival(seat))
+    ui.label(crates.with_noun("crate", "crates"))
+    ui.label("paid £{rival.spent}")
+  })
+}
+
+pub fn shop_row(week: Week) {
+  ui.row(height: :fixed(harbor.max_open_orders + 2), () => {
+    ui.panel("Your orders", width: :fill, border_style: look.frame, () => {
+      for order in week.shop.orders { order_row(week.shop, order, week.day()) }
+    })
+
+    ui.panel("Your shop", width: :fixed(24), padding: (1, 0), border_style: look.frame, () => {
+      line([run("Purse       "), run("£{week.shop.purse}", look.notice)])
+      ui.label("They guess  £{week.auction.room.purse_guess}", style: look.quiet)
+      ui.label("On ice      {total_kg(week.shop.stock)} kg")
+    })
+  })
+}
+
+fn order_row(shop: Shop, order: Order, today: Day) {
+  held_kg = order.kg - shop.shortfall(order)
+  style = if held_kg == order.kg { look.good } else { look.strong }
+  is_due = order.due == today
+  line([
+    run(order.restaurant.pad_end(13)),
+    run("{order.species.title.pad_end(8)} {"{held_kg}/{order.kg}kg".pad_start(7)} ", style),
+    look.pips(order.freshness),
+    run("£{order.pounds_per_kg}/kg".pad_start(7) + " +£{order.bonus}".pad_end(7)),
+    run(if is_due { "today" } else { "by {order.due.title[..3]}" }, Style { dim: not is_due }),
+  ])
+}
