@@ -12,10 +12,12 @@ pub type Scene =
   | showing
   | bidding
   | sold
-  | closed
+  // Each of these holds the position of the lot that's selected.
+  | recap(Size)
+  | reasons(Size)
 
 // A bid isn't one of these, since it has to be matched to what was on the screen. See `App.bid`.
-pub type Input = beat | proceed | pass | pause
+pub type Input = beat | proceed | pass | pause | previous | next | ask_why
 
 pub type Game {
   pub readonly week: Week,
@@ -35,7 +37,7 @@ pub fn Game.beat_time(self) -> Duration? {
     :showing => showing_time
     :bidding => fall_time / (lot.opening - lot.reserve + 1)
     :sold => sold_time
-    :closed => none
+    :recap(_) | :reasons(_) => none
   }
 }
 
@@ -73,8 +75,17 @@ pub fn Game.handle(edit self, input: Input) {
     (:bidding, :beat) => @tick()
     (:showing | :bidding, :pass) => while @scene != :sold { @tick() }
     (:sold, :beat | :proceed) => @leave_lot()
+    (:recap(lot), :previous | :next) => @scene = :recap(@neighbor(lot, input))
+    (:reasons(lot), :previous | :next) => @scene = :reasons(@neighbor(lot, input))
+    (:recap(lot), :ask_why) => @scene = :reasons(lot)
+    (:reasons(lot), :ask_why | :proceed) => @scene = :recap(lot)
     else => {}
   }
+}
+
+// The list of lots wraps around.
+fn Game.neighbor(self, lot: Size, input: Input) -> Size {
+  (if input == :next { lot + 1 } else { lot - 1 }).floor_mod(@week.auction.lots().size)
 }
 
 fn Game.tick(edit self) {
@@ -86,7 +97,7 @@ fn Game.leave_lot(edit self) {
   @was_refused = false
   if @week.auction.is_over() {
     @week.close_morning()
-    @scene = :closed
+    @scene = :recap(0)
   } else {
     @week.next_lot()
     @scene = :showing

@@ -5,6 +5,7 @@ import ./app { App }
 import ./game { Game }
 import ./hall
 import ./look { run }
+import ./recap
 
 const min_columns = 80
 const min_rows = 24
@@ -38,6 +39,9 @@ fn read_keys(edit app: App) {
   if ui.is_pressed(:char(' ')) { app.bid(now) }
   if ui.is_pressed(:enter) { app.handle(:proceed, now) }
   if is_letter('s') { app.handle(:pass, now) }
+  if ui.is_pressed(:up) or ui.is_pressed(:left) { app.handle(:previous, now) }
+  if ui.is_pressed(:down) or ui.is_pressed(:right) { app.handle(:next, now) }
+  if is_letter('w') { app.handle(:ask_why, now) }
   if is_letter('p') or ui.is_pressed(:escape) { app.handle(:pause, now) }
 
   // A week isn't saved, so it takes a second Q to throw one away.
@@ -54,7 +58,8 @@ fn draw(game: Game) {
   header(game)
   match game.scene {
     :showing | :bidding | :sold => hall.show(game)
-    :closed => ui.spacer()
+    :recap(lot) => recap.show_lots(game.week.auction, lot)
+    :reasons(lot) => recap.show_reasons(game.week.auction, lot)
   }
 
   footer(game)
@@ -91,7 +96,8 @@ fn key_help(game: Game) -> List<(Str, Str)> {
     :showing => [("Enter", "start the clock"), ("S", "sit this one out"), ("P", "pause")]
     :bidding => [("Space", "BUY"), ("S", "sit this one out"), ("P", "pause")]
     :sold => [("Enter", "move on"), ("P", "pause")]
-    :closed => []
+    :recap(_) => [("↑↓", "choose a lot"), ("W", "why? Every rival's sums")]
+    :reasons(_) => [("↑↓", "another lot"), ("W", "back to the list")]
   }
 
   keys + [("Q", "quit")]

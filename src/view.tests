@@ -118,3 +118,58 @@ test "it takes a second Q to quit" {
   player.press("Q")
   expect player.session.has_quit()
 }
+
+// Wins the second lot and sits out the rest.
+fn Player.reach_recap(edit self) {
+  @press("s\r\r")
+  @press(" ")
+  while @app.game.scene is not :recap(_) { @press("s\r") }
+}
+
+test "the recap lists every sale" {
+  var player = in_the_hall(3)
+  player.reach_recap()
+  auction = player.app.game.week.auction
+  for lot in auction.lots() {
+    expect player.shows("{look.buyer_name(auction.buyer(lot)).text} paid £{lot.price}")
+  }
+
+  expect player.shows("You paid £81, and ") and not player.shows("…")
+  player.press("\x1b[A")
+  expect player.shows("▶ 10")
+}
+
+// Adds up the amounts at the ends of the lines in each box, and pairs that with the box's title.
+fn totals_by_box(screen: Str) -> List<(Text, Int)> {
+  var boxes = List<(Text, Int)>()
+  for side in 0..2 {
+    for row in screen.lines()[2..] {
+      if row.starts_with("╭") {
+        boxes.push((row.split_text("╮╭").list()[side].replace("─", "").replace("╮", "").trim(), 0))
+      } else if row.starts_with("│") {
+        cell = row.split_text("││").list()[side].replace("│", "")
+        amount = cell.words().last() else continue
+        boxes[boxes.size - 1].1 += amount.replace("£", "").to_int() else panic("{row}")
+      }
+    }
+  }
+
+  boxes
+}
+
+test "the sums in the recap add up to what each rival really bid" {
+  var player = in_the_hall(each(3..6))
+  player.reach_recap()
+  player.press("w")
+  for lot in player.app.game.week.auction.lots() {
+    boxes = totals_by_box(player.screen)
+    expect boxes.size == 4 and not player.shows("…")
+    for (title, total) in boxes {
+      expect title.ends_with("£{total}")
+      if title.contains("bought it") { expect total == lot.price }
+      expect total <= lot.price or lot.price == lot.opening
+    }
+
+    player.press("\x1b[B")
+  }
+}
