@@ -8,6 +8,7 @@ const sold_time = 2500ms
 const fall_time = 10s
 
 pub type Scene =
+  | briefing
   // The crate is on show, and the clock hasn't started.
   | showing
   | bidding
@@ -15,13 +16,15 @@ pub type Scene =
   // Each of these holds the position of the lot that's selected.
   | recap(Size)
   | reasons(Size)
+  | takings
+  | week_over
 
 // A bid isn't one of these, since it has to be matched to what was on the screen. See `App.bid`.
-pub type Input = beat | proceed | pass | pause | previous | next | ask_why
+pub type Input = beat | proceed | pass | pause | previous | next | ask_why | play_again
 
 pub type Game {
   pub readonly week: Week,
-  pub readonly scene: Scene = :showing,
+  pub readonly scene: Scene = :briefing,
   pub readonly is_paused: Bool = false,
   // Whether the player has tried to bid more than their purse for this lot.
   pub readonly was_refused: Bool = false,
@@ -37,7 +40,7 @@ pub fn Game.beat_time(self) -> Duration? {
     :showing => showing_time
     :bidding => fall_time / (lot.opening - lot.reserve + 1)
     :sold => sold_time
-    :recap(_) | :reasons(_) => none
+    :briefing | :recap(_) | :reasons(_) | :takings | :week_over => none
   }
 }
 
@@ -71,6 +74,7 @@ pub fn Game.handle(edit self, input: Input) {
   if input == :pause { @is_paused = not @is_paused }
   if @is_paused { return }
   match (@scene, input) {
+    (:briefing, :proceed) => @scene = :showing
     (:showing, :beat | :proceed) => @scene = :bidding
     (:bidding, :beat) => @tick()
     (:showing | :bidding, :pass) => while @scene != :sold { @tick() }
@@ -79,6 +83,9 @@ pub fn Game.handle(edit self, input: Input) {
     (:reasons(lot), :previous | :next) => @scene = :reasons(@neighbor(lot, input))
     (:recap(lot), :ask_why) => @scene = :reasons(lot)
     (:reasons(lot), :ask_why | :proceed) => @scene = :recap(lot)
+    (:recap(_), :proceed) => @scene = :takings
+    (:takings, :proceed) => @sleep()
+    (:week_over, :play_again) => self = Game.new(@week.seed + 1)
     else => {}
   }
 }
@@ -101,5 +108,13 @@ fn Game.leave_lot(edit self) {
   } else {
     @week.next_lot()
     @scene = :showing
+  }
+}
+
+fn Game.sleep(edit self) {
+  if @week.next_morning() is some(tomorrow) {
+    (@week, @scene) = (tomorrow, :briefing)
+  } else {
+    @scene = :week_over
   }
 }

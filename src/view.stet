@@ -5,6 +5,7 @@ import ./app { App }
 import ./game { Game }
 import ./hall
 import ./look { run }
+import ./pages
 import ./recap
 
 const min_columns = 80
@@ -42,11 +43,16 @@ fn read_keys(edit app: App) {
   if ui.is_pressed(:up) or ui.is_pressed(:left) { app.handle(:previous, now) }
   if ui.is_pressed(:down) or ui.is_pressed(:right) { app.handle(:next, now) }
   if is_letter('w') { app.handle(:ask_why, now) }
+  if is_letter('n') { app.handle(:play_again, now) }
   if is_letter('p') or ui.is_pressed(:escape) { app.handle(:pause, now) }
 
   // A week isn't saved, so it takes a second Q to throw one away.
   if is_letter('q') {
-    if app.game.is_paused { ui.quit() } else { app.handle(:pause, now) }
+    if app.game.is_paused or app.game.scene == :week_over {
+      ui.quit()
+    } else {
+      app.handle(:pause, now)
+    }
   }
 }
 
@@ -57,9 +63,12 @@ fn is_letter(letter: Char) -> Bool {
 fn draw(game: Game) {
   header(game)
   match game.scene {
+    :briefing => pages.briefing(game.week)
     :showing | :bidding | :sold => hall.show(game)
     :recap(lot) => recap.show_lots(game.week.auction, lot)
     :reasons(lot) => recap.show_reasons(game.week.auction, lot)
+    :takings => pages.takings(game.week)
+    :week_over => pages.result(game.week)
   }
 
   footer(game)
@@ -93,11 +102,18 @@ fn key_help(game: Game) -> List<(Str, Str)> {
   }
 
   keys: List<(Str, Str)> = match game.scene {
+    :briefing => [("Enter", "into the hall")]
     :showing => [("Enter", "start the clock"), ("S", "sit this one out"), ("P", "pause")]
     :bidding => [("Space", "BUY"), ("S", "sit this one out"), ("P", "pause")]
     :sold => [("Enter", "move on"), ("P", "pause")]
-    :recap(_) => [("↑↓", "choose a lot"), ("W", "why? Every rival's sums")]
+    :recap(_) => [
+      ("↑↓", "choose a lot"),
+      ("W", "why? Every rival's sums"),
+      ("Enter", "to your shop"),
+    ]
     :reasons(_) => [("↑↓", "another lot"), ("W", "back to the list")]
+    :takings => [("Enter", "to bed")]
+    :week_over => [("N", "a new week")]
   }
 
   keys + [("Q", "quit")]

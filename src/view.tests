@@ -33,7 +33,7 @@ const digits = ascii_set("0123456789")
 
 fn in_the_hall(seed: Int, size: (Int, Int) = (80, 24)) -> Player {
   var player = Player { app: App.new(seed), session: ui.Session.new(size) }
-  player.draw()
+  player.press("\r")
   player
 }
 
@@ -171,5 +171,45 @@ test "the sums in the recap add up to what each rival really bid" {
     }
 
     player.press("\x1b[B")
+  }
+}
+
+test "the day's accounts show what was sold, paid and spoiled" {
+  var player = in_the_hall(3)
+  player.press("\r")
+  player.press(" ")
+  while player.app.game.scene is not :recap(_) { player.press("s\r") }
+  player.press("\r")
+
+  // That was 12 kg of bright mackerel for £64, of which the counter takes 6 kg at £3.
+  expect player.number_after("Your purse is now £") == 155 - 64 + 18
+  expect ["+£18", "-£64", "-£46", "6 kg fair mackerel"].all(text => player.shows(text))
+  player.press("\r")
+  expect player.shows("Tuesday morning") and player.shows("6 kg fair mackerel")
+}
+
+test "a whole week fits the screen, and ends with the standings" {
+  set_time_limit(120s)
+  var player = in_the_hall(each(1, 2)), mornings = 0
+  while player.app.game.scene != :week_over {
+    game = player.app.game
+    expect not player.screen.replace("Get ready…", "").contains("…")
+    if game.scene == :takings { mornings += 1 }
+    if game.scene == :bidding {
+      // Every third lot is tried for at its opening price.
+      if game.week.auction.earlier.size % 3 == 0 { player.press(" ") }
+      player.press("s")
+    } else {
+      player.press("\r")
+    }
+  }
+
+  expect mornings == 7 and player.shows("You finish behind") and player.shows("5. You")
+  if each(true, false) {
+    player.press("n")
+    expect player.shows("Monday morning") and player.app.game.week.shop.profit() == 0
+  } else {
+    player.press("q")
+    expect player.session.has_quit()
   }
 }

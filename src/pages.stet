@@ -1,0 +1,141 @@
+// The quiet screens around the auction: the morning's news, the day's trade and the week's result.
+import extra/term_ui as ui
+import extra/tui { Run }
+import ./fish { Crate, Species }
+import ./hall
+import ./look { line, run }
+import ./shop { Delivery, Takings }
+import ./week { Week }
+
+pub fn briefing(week: Week) {
+  ui.row(height: :fill, () => {
+    page("{week.day().title} morning", () => {
+      line([run("{week.weather.title}. ", look.strong)])
+      ui.text(week.weather.report)
+      heading("Your counter can sell today")
+      ui.text(
+        Species.all
+          .map(species => { "{week.day().scale(species.counter_kg)} kg {species.name}" })
+          .join(", ")
+      )
+      heading("On your ice")
+      ui.text(crate_list(week.shop.stock, "Nothing"))
+      if week.day().next() is none { heading("It's the last day. Unsold fish is worthless.") }
+    })
+
+    ui.panel("Today's catch", width: :fixed(24), padding: (0, 1), border_style: look.frame, () => {
+      for crate in [week.auction.lot.crate] + week.auction.to_come {
+        line(hall.crate_row(week.shop, crate))
+      }
+
+      ui.spacer()
+      line([run("★ ", look.notice), run("suits an order", look.quiet)])
+      ui.label("● a day that it keeps", style: look.quiet)
+    })
+  })
+
+  hall.shop_row(week)
+}
+
+pub fn takings(week: Week) {
+  day = week.takings else panic("the takings are shown after the morning has closed")
+  ui.row(height: :fill, () => {
+    page("{week.day().title} in your shop", () => accounts(week, day))
+    ui.panel("Profit so far", width: :fixed(24), padding: (2, 1), border_style: look.frame, () => {
+      standings(week)
+    })
+  })
+}
+
+fn accounts(week: Week, day: Takings) {
+  for delivery in day.deliveries {
+    entry(delivery_runs(week, delivery), look.signed_pounds(delivery.pounds))
+  }
+
+  counter = day.counter.sum(sold => sold.market_value())
+  entry([run("Counter      {shop.total_kg(day.counter)} kg")], look.signed_pounds(counter))
+  entry([run("Paid at the auction")], "-£{week.spent()}")
+  ui.separator()
+  gain = day.pounds() - week.spent()
+  ui.row(() => {
+    ui.label("Your purse is now £{week.shop.purse}", style: look.strong, width: :fill)
+    ui.label(look.signed_pounds(gain), style: look.gain_style(gain))
+  })
+
+  heading("Spoiled overnight")
+  ui.text(
+    crate_list(day.spoiled, "Nothing"),
+    style: if day.spoiled.is_empty() { look.plain } else { look.bad },
+  )
+  heading(if week.day().next() is none { "Left for the gulls" } else { "Kept on ice" })
+  ui.text(crate_list(week.shop.stock, "Nothing"))
+}
+
+fn delivery_runs(week: Week, delivery: Delivery) -> List<Run> {
+  order = delivery.order
+  status = if delivery.is_complete() {
+    run("filled", look.good)
+  } else if order.due == week.day() {
+    run("missed", look.bad)
+  } else {
+    run("open", look.notice)
+  }
+
+  [run("{order.restaurant.pad_end(13)}{delivery.kg}/{order.kg} kg {order.species.name}, "), status]
+}
+
+pub fn result(week: Week) {
+  page("The week is over", () => {
+    ui.spacer()
+    ui.label(verdict(week), style: look.notice, align: :center)
+    purses = "You came with £{week.shop.opening_purse}, and leave with £{week.shop.purse}."
+    ui.label(purses, align: :center)
+    ui.row(height: :fit, padding: (0, 1), () => {
+      ui.spacer()
+      ui.column(width: :fixed(22), () => standings(week))
+      ui.spacer()
+    })
+
+    ui.label("To play this week again, use --seed {week.seed}", style: look.quiet, align: :center)
+    ui.spacer()
+  })
+}
+
+fn verdict(week: Week) -> Str {
+  ranking = week.standings()
+  if week.shop.profit() < 0 { return "You finish behind. The gulls, at least, ate well." }
+  if week.shop.profit() == 0 { return "You finish just where you began." }
+  if ranking[0].buyer == :player { return "You finish ahead of them all. The quay is yours!" }
+  if ranking[1].buyer == :player { return "You finish ahead, with just one rival to catch." }
+  "You finish ahead, but the old hands did better."
+}
+
+fn standings(week: Week) {
+  for place, standing in week.standings() {
+    entry(
+      [run("{place + 1}. "), look.buyer_name(standing.buyer)],
+      look.signed_pounds(standing.profit),
+    )
+  }
+}
+
+fn crate_list(crates: [Crate], if_empty: Str) -> Text {
+  if crates.is_empty() { return if_empty }
+  crates.map(crate => "{crate.kg} kg {crate.freshness.name} {crate.species.name}").join(", ")
+}
+
+fn page(title: Str, children: fn()) {
+  ui.panel(title, width: :fill, height: :fill, padding: (2, 1), border_style: look.frame, children)
+}
+
+fn heading(text: Str) {
+  ui.label("")
+  ui.label(text, style: look.strong)
+}
+
+fn entry(take runs: List<Run>, amount: Str) {
+  ui.row(() => {
+    ui.styled_text(runs, wraps: false, width: :fill)
+    ui.label(amount)
+  })
+}
