@@ -1,11 +1,13 @@
 // The auction hall: the crate, the clock, the lots to come, the rivals and the player's own shop.
 import extra/term_ui as ui
-import extra/tui { Style }
+import extra/tui { Color, Frame, Style }
 import ./calendar { Day }
 import ./fish { Crate }
+import ./fish_art
 import ./game { Game }
 import ./harbor
 import ./look { line, run }
+import ./pixels
 import ./shop { Order, Shop, total_kg }
 import ./week { Week }
 
@@ -40,7 +42,7 @@ fn crate_panel(week: Week) {
     )
     keeps = "{crate.freshness.title}, keeps {crate.freshness.days.with_noun("day", "days")}"
     line([look.pips(crate.freshness), run(" {keeps}")], :center)
-    ui.spacer()
+    ui.canvas((edit frame) => fish_art.draw(edit frame, crate))
     ui.label("Market value £{crate.market_value()}", align: :center)
     if appraisal(week) is some(outlook) {
       ui.label("Worth £{outlook.pounds} to you", style: look.notice, align: :center)
@@ -66,7 +68,8 @@ fn clock_panel(game: Game) {
   week = game.week
   lot = week.auction.lot
   ui.panel("The clock", width: :weighted(26), border_style: look.frame, () => {
-    ui.spacer()
+    ui.canvas((edit frame) => pixels.draw_number(edit frame, lot.price, price_color(game)))
+    ui.canvas(height: :fixed(2), (edit frame) => draw_gauge(edit frame, game))
     match lot.outcome {
       none => offer(game)
       some(:withdrawn) => verdict([run("Withdrawn at £{lot.price}")], "No bids.")
@@ -77,6 +80,34 @@ fn clock_panel(game: Game) {
       }
     }
   })
+}
+
+// While the clock runs, the price is green once the player can both pay it and gain by it.
+fn price_color(game: Game) -> Color {
+  week = game.week
+  match week.auction.buyer(week.auction.lot) {
+    some(:player) => :green
+    some(:rival(who)) => look.color_of(who)
+    none if game.scene != :bidding => :numbered(244)
+    none if week.auction.lot.price > week.shop.purse => :red
+    none => if week.auction.lot.price <= worth(week) { :green } else { :yellow }
+  }
+}
+
+fn worth(week: Week) -> Int {
+  week.shop.appraise(week.auction.lot.crate, week.day()).pounds
+}
+
+// A bar that drains from the opening price to the reserve. Its green end is the prices that pay.
+fn draw_gauge(edit frame: Frame, game: Game) {
+  lot = game.week.auction.lot
+  good_price = if game.scene == :sold { 0 } else { min(worth(game.week), game.week.shop.purse) }
+  cells = frame.columns - 2
+  for cell in 0..cells {
+    price = lot.reserve + (lot.opening - lot.reserve) * (cell + 1) / cells
+    style = if price <= good_price { look.good } else { Style { dim: price > lot.price } }
+    frame.put(1 + cell, 1, if price <= lot.price { "━" } else { "·" }, style)
+  }
 }
 
 fn verdict(take headline: List<tui.Run>, remark: Str) {
@@ -93,7 +124,7 @@ fn offer(game: Game) {
     style = Style { ..look.bad, reverse: game.was_refused }
     verdict([run("£{price} is over your purse", style)], "You have £{week.shop.purse}")
   } else {
-    gain = week.shop.appraise(week.auction.lot.crate, week.day()).pounds - price
+    gain = worth(week) - price
     ui.label("SPACE buys at £{price}", style: look.strong, align: :center)
     text = if gain < 0 { "You'd lose £{-gain}" } else { "You'd make £{gain}" }
     ui.label(text, style: look.gain_style(gain), align: :center)
