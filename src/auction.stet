@@ -98,8 +98,8 @@ fn Auction.learn_from_sale(edit self) {
   }
 
   @room.observe(Sale { crate: @lot.crate, price: @lot.price, buyer: @buyer(@lot) })
-  for seat, plan in @lot.plans {
-    if @lot.outcome != :won_by_rival(seat) { @rivals[seat].lose(plan.limit, @lot.price) }
+  for seat in 0..@rivals.size {
+    if @lot.was_near_miss(seat) { @rivals[seat].note_near_miss() }
   }
 }
 

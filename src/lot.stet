@@ -43,6 +43,12 @@ pub fn Lot.is_open(self) -> Bool { @outcome is none }
 // The seat of the rival who'd bid first. Of two with the same limit, it's the nearer one.
 pub fn Lot.keenest(self) -> Size? { @plans.find_max_by(plan => plan.limit) }
 
+// Whether someone else took the crate when this rival was close to bidding.
+pub fn Lot.was_near_miss(self, seat: Size) -> Bool {
+  if @outcome is none or @outcome == :withdrawn or @outcome == :won_by_rival(seat) { return false }
+  @plans[seat].limit * 5 >= @price * 4
+}
+
 // Ends the current price's time on the screen. A rival who wants the crate at this price gets it,
 // and otherwise the price drops.
 pub fn Lot.tick(edit self) {

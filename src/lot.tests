@@ -41,3 +41,14 @@ test "the player can take the very price that a rival is about to, and that stop
   lot.tick()
   expect lot.outcome == :won_by_player and lot.price == 62
 }
+
+fn near_misses(limits: [Pounds]) -> List<Bool> {
+  var lot = lot_with_limits(limits)
+  while lot.is_open() { lot.tick() }
+  List.filled_by(limits.size, seat => lot.was_near_miss(seat))
+}
+
+test "a near miss is within a fifth of the price that someone else paid" {
+  expect near_misses([100, 100, 80, 79]) == [false, true, true, false]
+  expect near_misses([16]) == [false]
+}

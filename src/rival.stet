@@ -70,9 +70,6 @@ pub fn Rival.win(edit self, crate: Crate, price: Pounds) {
   @near_misses = 0
 }
 
-// Losing only stings if the rival was close to bidding.
-pub fn Rival.lose(edit self, limit: Pounds, price: Pounds) {
-  if limit * 5 >= price * 4 { @near_misses += 1 }
-}
+pub fn Rival.note_near_miss(edit self) { @near_misses += 1 }
 
 pub fn Rival.trade(edit self, day: Day) { _ = @shop.trade(day) }

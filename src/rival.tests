@@ -54,9 +54,8 @@ test "a rival saves for an order only while its fish is still to come and still 
 
 test "near misses add up until the next win" {
   var rival = morag()
-  rival.lose(80, 100)
-  rival.lose(79, 100)
-  rival.lose(100, 100)
+  rival.note_near_miss()
+  rival.note_near_miss()
   expect facts(rival, cod, []).near_misses == 2
   rival.win(crab, 40)
   expect facts(rival, cod, []).near_misses == 0
