@@ -2,6 +2,7 @@
 import extra/term_ui as ui
 import extra/tui { Color, Frame, Style }
 import ./calendar { Day }
+import ./faces
 import ./fish { Crate }
 import ./fish_art
 import ./game { Game }
@@ -152,12 +153,26 @@ fn rival_panel(game: Game, seat: Size) {
   auction = game.week.auction
   rival = auction.rivals[seat]
   has_won = auction.lot.outcome == :won_by_rival(seat)
-  style = Style { color: look.color_of(rival.who), bold: has_won, dim: not has_won }
+  style = Style { color: look.color_of(rival.who), bold: has_won }
+  crates = auction.lots().count(lot => lot.outcome == :won_by_rival(seat))
+  character = faces.character(rival.who)
+  mood = faces.mood(rival.who, auction.lot, seat)
   ui.panel(rival.who.title, width: :fill, border_style: style, () => {
-    crates = auction.lots().count(lot => lot.outcome == :won_by_rival(seat))
-    ui.label(crates.with_noun("crate", "crates"))
-    ui.label("paid £{rival.spent}")
+    portrait_row(character.hat, style, run(character.trade, look.quiet))
+    portrait_row(mood.face, style, run(crates.with_noun("crate", "crates")))
+    portrait_row(character.coat, style, run("paid £{rival.spent}"))
+    tell_style = match mood {
+      :eager | :cross | :sly => look.notice
+      :pleased => Style { ..style, reverse: true }
+      else => look.quiet
+    }
+
+    ui.label(faces.caption(rival.who, mood), style: tell_style, align: :center)
   })
+}
+
+fn portrait_row(drawing: Str, style: Style, take note: tui.Run) {
+  line([run(" {drawing}  ", style), run(note.text.pad_end(10), note.style)], :center)
 }
 
 pub fn shop_row(week: Week) {
