@@ -30,13 +30,13 @@ pub fn mood(who: Persona, lot: Lot, seat: Size) -> Mood {
   if plan.has(:plenty_to_come) { :patient } else { :watchful }
 }
 
-pub data Character { hat: Str, coat: Str, trade: Str, gloat: Str }
+pub data Character { hat: Str, coat: Str, trade: Str, gloat: Str, gossip: Str }
 
 pub table character(who: Persona) -> Character {
-  :morag  => Character { hat: `_/"\_`, coat: `/|#|\`, trade: "hotelier", gloat: "“Mine, pet.”" }
-  :tobias => Character { hat: `,---.`, coat: `\WWW/`, trade: "miser", gloat: "“Daylight robbery”" }
-  :ines   => Character { hat: `(~~~)`, coat: `/|:|\`, trade: "chef", gloat: "“Perfeito!”" }
-  :finn   => Character { hat: `.-*-.`, coat: `/~~~\`, trade: "van man", gloat: "“Too slow, mate!”" }
+  :morag  => Character { hat: `_/"\_`, coat: `/|#|\`, trade: "hotelier", gloat: "“Mine, pet.”", gossip: "has deep pockets and a short temper." }
+  :tobias => Character { hat: `,---.`, coat: `\WWW/`, trade: "miser", gloat: "“Daylight robbery”", gossip: "waits for bargains, and has a face like a stone." }
+  :ines   => Character { hat: `(~~~)`, coat: `/|:|\`, trade: "chef", gloat: "“Perfeito!”", gossip: "keeps cool until one of her orders is at risk." }
+  :finn   => Character { hat: `.-*-.`, coat: `/~~~\`, trade: "van man", gloat: "“Too slow, mate!”", gossip: "copies the room, and can smell a thin purse." }
 }
 
 // The line under the portrait.

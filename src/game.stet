@@ -8,6 +8,7 @@ const sold_time = 2500ms
 const fall_time = 10s
 
 pub type Scene =
+  | welcome
   | briefing
   // The crate is on show, and the clock hasn't started.
   | showing
@@ -24,7 +25,7 @@ pub type Input = beat | proceed | pass | pause | previous | next | ask_why | pla
 
 pub type Game {
   pub readonly week: Week,
-  pub readonly scene: Scene = :briefing,
+  pub readonly scene: Scene = :welcome,
   pub readonly is_paused: Bool = false,
   // Whether the player has tried to bid more than their purse for this lot.
   pub readonly was_refused: Bool = false,
@@ -40,7 +41,7 @@ pub fn Game.beat_time(self) -> Duration? {
     :showing => showing_time
     :bidding => fall_time / (lot.opening - lot.reserve + 1)
     :sold => sold_time
-    :briefing | :recap(_) | :reasons(_) | :takings | :week_over => none
+    :welcome | :briefing | :recap(_) | :reasons(_) | :takings | :week_over => none
   }
 }
 
@@ -74,6 +75,7 @@ pub fn Game.handle(edit self, input: Input) {
   if input == :pause { @is_paused = not @is_paused }
   if @is_paused { return }
   match (@scene, input) {
+    (:welcome, :proceed) => @scene = :briefing
     (:briefing, :proceed) => @scene = :showing
     (:showing, :beat | :proceed) => @scene = :bidding
     (:bidding, :beat) => @tick()

@@ -1,11 +1,40 @@
 // The quiet screens around the auction: the morning's news, the day's trade and the week's result.
 import extra/term_ui as ui
 import extra/tui { Run }
+import ./faces
 import ./fish { Crate, Species }
 import ./hall
 import ./look { line, run }
+import ./persona { Persona }
+import ./quay
 import ./shop { Delivery, Takings }
 import ./week { Week }
+
+pub fn welcome(week: Week) {
+  ui.canvas((edit frame) => quay.draw(edit frame, 45))
+  ui.label("")
+  ui.label("D A W N   F I S H   A U C T I O N", style: look.notice, align: :center)
+  ui.row(height: :fit, padding: (0, 1), () => {
+    ui.spacer()
+    ui.column(width: :fixed(72), () => {
+      ui.text(
+        "You have £{week.shop.purse}, a shop on Gannet Quay and a week to make it pay. Each "
+          + "crate's price falls until someone bids, and SPACE buys it. Jump too soon and you "
+          + "overpay. Wait too long and it's gone. Restaurants pay best, your counter sells a "
+          + "few kilos a day, and the rest spoils."
+      )
+      ui.label("")
+      for who in Persona.all {
+        line([run("  "), look.buyer_name(:rival(who)), run(" {faces.character(who).gossip}")])
+      }
+
+      ui.label("")
+      ui.label("They can't see your purse. But they count what you spend, and guess.")
+    })
+
+    ui.spacer()
+  })
+}
 
 pub fn briefing(week: Week) {
   ui.row(height: :fill, () => {
@@ -85,6 +114,7 @@ fn delivery_runs(week: Week, delivery: Delivery) -> List<Run> {
 }
 
 pub fn result(week: Week) {
+  ui.canvas(height: :percent(30), (edit frame) => quay.draw(edit frame, 100))
   page("The week is over", () => {
     ui.spacer()
     ui.label(verdict(week), style: look.notice, align: :center)

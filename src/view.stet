@@ -6,10 +6,14 @@ import ./game { Game }
 import ./hall
 import ./look { run }
 import ./pages
+import ./quay
 import ./recap
 
 const min_columns = 80
 const min_rows = 24
+
+// A tall terminal has room for a window on the quay.
+const window_rows = 6
 
 const banner = Style { color: :numbered(230), background: :numbered(24), bold: true }
 
@@ -23,7 +27,7 @@ pub fn show(edit app: App) {
     } else {
       keep_time(edit app)
       read_keys(edit app)
-      draw(app.game)
+      draw(app.game, rows)
     }
   })
 }
@@ -48,7 +52,7 @@ fn read_keys(edit app: App) {
 
   // A week isn't saved, so it takes a second Q to throw one away.
   if is_letter('q') {
-    if app.game.is_paused or app.game.scene == :week_over {
+    if app.game.is_paused or app.game.scene is :welcome | :week_over {
       ui.quit()
     } else {
       app.handle(:pause, now)
@@ -60,9 +64,15 @@ fn is_letter(letter: Char) -> Bool {
   ui.is_pressed(:char(letter)) or ui.is_pressed(:char(letter.upper_ascii()))
 }
 
-fn draw(game: Game) {
+fn draw(game: Game, rows: Size) {
   header(game)
+  if rows >= min_rows + window_rows + 2 and game.scene is not :welcome | :week_over {
+    light = 10 * game.week.auction.earlier.size
+    ui.canvas(height: :fixed(window_rows), (edit frame) => quay.draw(edit frame, light))
+  }
+
   match game.scene {
+    :welcome => pages.welcome(game.week)
     :briefing => pages.briefing(game.week)
     :showing | :bidding | :sold => hall.show(game)
     :recap(lot) => recap.show_lots(game.week.auction, lot)
@@ -102,6 +112,7 @@ fn key_help(game: Game) -> List<(Str, Str)> {
   }
 
   keys: List<(Str, Str)> = match game.scene {
+    :welcome => [("Enter", "begin")]
     :briefing => [("Enter", "into the hall")]
     :showing => [("Enter", "start the clock"), ("S", "sit this one out"), ("P", "pause")]
     :bidding => [("Space", "BUY"), ("S", "sit this one out"), ("P", "pause")]

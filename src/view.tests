@@ -33,7 +33,7 @@ const digits = ascii_set("0123456789")
 
 fn in_the_hall(seed: Int, size: (Int, Int) = (80, 24)) -> Player {
   var player = Player { app: App.new(seed), session: ui.Session.new(size) }
-  player.press("\r")
+  player.press("\r\r")
   player
 }
 
@@ -190,7 +190,7 @@ test "the day's accounts show what was sold, paid and spoiled" {
 
 test "a whole week fits the screen, and ends with the standings" {
   set_time_limit(120s)
-  var player = in_the_hall(each(1, 2)), mornings = 0
+  var player = in_the_hall(each(1, 2), each((80, 24), (120, 32))), mornings = 0
   while player.app.game.scene != :week_over {
     game = player.app.game
     expect not player.screen.replace("Get ready…", "").contains("…")
@@ -207,6 +207,8 @@ test "a whole week fits the screen, and ends with the standings" {
   expect mornings == 7 and player.shows("You finish behind") and player.shows("5. You")
   if each(true, false) {
     player.press("n")
+    expect player.shows("D A W N") and not player.shows("…")
+    player.press("\r")
     expect player.shows("Monday morning") and player.app.game.week.shop.profit() == 0
   } else {
     player.press("q")

@@ -29,8 +29,8 @@ fn main() {
   :started(child) = exec.start(program, options) else panic("it didn't start")
   terminal = Exec.stream(child, :input) else panic("it has no terminal")
   var screen = tui.Pane.new(80, 24, 0)
-  wait_for(terminal, edit screen, "Monday morning")
-  terminal.add("\r".bytes)
+  wait_for(terminal, edit screen, "D A W N")
+  terminal.add("\r\r".bytes)
   wait_for(terminal, edit screen, "Opening at")
   terminal.add("s".bytes)
   wait_for(terminal, edit screen, "Lot 2 of")
