@@ -29,10 +29,9 @@ test "the winning rival pays once, and takes the crate" {
 }
 
 test "rivals who watch the player spend everything wait for the next crate" {
-  var auction = auction_of([cod, crab, crab, crab])
+  var auction = auction_of([Crate { ..cod, kg: 11 }, crab, crab, crab])
   expect auction.lot.plans.all(plan => not plan.has(:player_seems_broke))
-  auction.tick()
-  while auction.lot.price > 135 { auction.tick() }
+  expect auction.room.purse_guess - auction.lot.price == 2
   auction.take_player_bid()
   auction.next_lot()
   expect auction.lot.plans.all(plan => plan.has(:player_seems_broke))

@@ -66,7 +66,7 @@ pub fn place_orders(edit rng: Rng, edit shop: Shop, day: Day, crates: [Crate]) {
     callers = restaurants.filter(name => shop.orders.all(order => order.restaurant != name))
     sample = pick(edit rng, unordered)
     kg = vary(edit rng, sample.kg, 60, 115)
-    pounds_per_kg = vary(edit rng, sample.species.pounds_per_kg, 125, 155)
+    pounds_per_kg = 1 + vary(edit rng, sample.price_per_kg(), 115, 145)
     can_wait = rng.chance(0.5)
     shop.take_order(Order {
       restaurant: pick(edit rng, callers),

@@ -1,4 +1,5 @@
 import ./fish { percent_of }
+import ./lot { Lot }
 import ./shop { Order }
 import ./tactics { Reason }
 
@@ -119,4 +120,19 @@ test "each of the rivals' tactics comes up in ordinary play" {
   }
 
   expect Reason.all.all(reason => seen.has(reason))
+}
+
+test "hardly any lot is snatched in the clock's first second" {
+  var lots = List<Lot>()
+  for seed in 0..10 {
+    var week = Week.new(seed)
+    loop {
+      week.play_morning(0)
+      lots.append(week.auction.lots())
+      week = week.next_morning() else break
+    }
+  }
+
+  snatched = lots.count(lot => (lot.opening - lot.price) * 10 < lot.opening - lot.reserve)
+  expect snatched * 100 / lots.size < 3
 }
