@@ -1,6 +1,7 @@
 // The quiet screens around the auction: the morning's news, the day's trade and the week's result.
 import extra/term_ui as ui
 import extra/tui { Run }
+import ./calendar { Day }
 import ./faces
 import ./fish { Crate, Species }
 import ./hall
@@ -39,17 +40,15 @@ pub fn welcome(week: Week) {
 pub fn briefing(week: Week) {
   ui.row(height: :fill, () => {
     page("{week.day().title} morning", () => {
-      line([run("{week.weather.title}. ", look.strong)])
-      ui.text(week.weather.report)
-      heading("Your counter can sell today")
-      ui.text(
-        Species.all
-          .map(species => { "{week.day().scale(species.counter_kg)} kg {species.name}" })
-          .join(", ")
-      )
+      ui.styled_text([run("{week.weather.title}. ", look.strong), run(week.weather.report)])
+      heading("Your counter can sell this much today")
+      ui.label(Species.all.map(species => species.title.pad_end(10)).join("").trim_end())
+      limits = Species.all.map(species => "{week.day().scale(species.counter_kg)} kg".pad_end(10))
+      ui.label(limits.join("").trim_end())
       heading("On your ice")
       ui.text(crate_list(week.shop.stock, "Nothing"))
-      if week.day().next() is none { heading("It's the last day. Unsold fish is worthless.") }
+      ui.spacer()
+      ui.text(advice(week.day()), style: look.quiet)
     })
 
     ui.panel("Today's catch", width: :fixed(24), padding: (0, 1), border_style: look.frame, () => {
@@ -64,6 +63,16 @@ pub fn briefing(week: Week) {
   })
 
   hall.shop_row(week)
+}
+
+table advice(day: Day) -> Str {
+  :monday    => "An order's dots are the least freshness that it takes. Fill all of it to earn the bonus."
+  :tuesday   => "Watch their faces. A rival who leans in is running short, and will jump early."
+  :wednesday => "When they guess that your purse is thin, they wait. They may be wrong."
+  :thursday  => "A rival who has paid out a lot may have nothing left for the last crates."
+  :friday    => "Fish on Friday: the crates are heavy and the orders are large."
+  :saturday  => "Prime fish that's left over can fill tomorrow's orders."
+  :sunday    => "It's the last day. Whatever you don't sell is worthless."
 }
 
 pub fn takings(week: Week) {
