@@ -37,3 +37,27 @@ test "it says so if there's no terminal" {
   Terminal.attached = false
   expect main() == 1 and Log.lines.any(line => line.contains("can't use the terminal"))
 }
+
+// The two-digit price that followed this text when it was last drawn.
+fn last_drawn(text: Str) -> Int? {
+  output = Stdout.out.utf8_lossy()
+  (try output.split_text(text).last()).first_bytes(2).to_int()
+}
+
+test "the real event loop sells at the price that it drew last" {
+  run_as_written()
+  Env.arguments = ["--seed", "3"]
+  Stdin.after(1s, "\r\r\r")
+
+  // This crate's price first drops after about 178 ms, so one of these lands on the drop itself.
+  Stdin.after(1s + 1ms * each(174..184), " ")
+  Stdin.after(3s, "qq")
+  expect main() == 0
+  expect last_drawn("SOLD to you, £") is some(63 | 64)
+  expect last_drawn("SOLD to you, £") == last_drawn("SPACE buys at £")
+}
+
+test "a seed has to be a number" {
+  Env.arguments = ["--seed", "cod"]
+  expect main() == 2 and Terminal.mode is :normal
+}

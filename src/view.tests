@@ -215,3 +215,43 @@ test "a whole week fits the screen, and ends with the standings" {
     expect player.session.has_quit()
   }
 }
+
+// Runs the clock without drawing it, and bids at this share of the crate's worth to the player.
+fn Player.bid_at(edit self, percent: Int) {
+  week = @app.game.week
+  limit = week.shop.appraise(week.auction.lot.crate, week.day()).pounds * percent / 100
+  var time = 1h
+  while @app.game.scene == :bidding {
+    time += 1s
+    if @app.game.week.auction.lot.price <= limit { @app.bid(time) }
+    if @app.game.scene == :bidding { @app.handle(:beat, time) }
+  }
+
+  @draw()
+}
+
+type Boldness = Int where 40 <= it <= 120
+
+test "nothing is cut off on the smallest screen, in any week" (seed: u32, percent: Boldness) {
+  set_time_limit(120s)
+  var player = in_the_hall(seed)
+  while player.app.game.scene != :week_over {
+    expect not player.screen.replace("Get ready…", "").contains("…")
+    if player.app.game.scene is :recap(_) {
+      player.press("w")
+      for _ in player.app.game.week.auction.lots() {
+        expect not player.shows("…")
+        player.press("\x1b[B")
+      }
+
+      player.press("w")
+    }
+
+    if player.app.game.scene == :bidding { player.bid_at(percent) } else { player.press("\r") }
+  }
+
+  week = player.app.game.week
+  expect player.number_after("leave with £") == week.shop.purse
+  expect player.shows("You finish ahead") == (week.shop.purse > week.shop.opening_purse)
+  expect player.shows("ahead of them all") == (player.shows("1. You") and week.shop.profit() > 0)
+}
