@@ -15,3 +15,23 @@
 5. Rivals change tactics after every lot. They jump earlier when they're running short, and wait
    me out when I seem broke.
 6. Every kilo that I win is sold, kept on ice or spoiled, and I'm paid for all that's sold.
+
+## Other rules that a player would notice
+- A crate is on show for 3 seconds, and can't be bought until the clock starts. The clock then takes
+  10 seconds to fall from 180% of market value to 25%, where an unsold crate is withdrawn.
+- A rival bids at the end of a price's time on the screen, so the player wins a tie. Between rivals,
+  the higher limit wins, and then the seat further left.
+- A bid above the purse is refused. The clock runs on, and the room doesn't notice.
+- The game waits while the terminal is too small to show the hall.
+- Every shop gets up to two new orders a morning, and has at most three. They're due that day or the
+  next, and at least one of that morning's crates suits each. A missed order only loses what's unpaid.
+- Restaurants get the oldest fish that they accept, and the counter sells the freshest.
+- Rivals' shops follow the same rules as the player's. Each morning's budget is drawn from the rival's
+  purse, and a rival never bids more than a crate is worth to it.
+- A rival who's running short doesn't wait out a broke player.
+- The room's guess starts at £140, falls by what the player pays and rises overnight by the market
+  value of what they won. If they pay more than the guess, it supposes that they have as much again.
+  The player seems broke when the guess is under three quarters of a crate's going price.
+- Faces hint at tactics and never at budgets. Tobias's shows nothing until he wins.
+- Fish that's left after Sunday is worthless. The player wins a tie in the standings.
+- N on the last screen starts the week with the next seed.
