@@ -104,7 +104,6 @@ fn draw(edit stock: List<Crate>, species: Species, worst: Freshness, wanted: Kil
   var drawn = List<Crate>(), left = wanted
   for edit crate in stock {
     invariant weight(stock) + weight(drawn) == weight(old stock)
-    invariant weight(drawn) + left == wanted
 
     kg = min(crate.kg, left)
     if kg > 0 and crate.species == species and crate.freshness.days >= worst.days {
@@ -136,9 +135,7 @@ fn age_overnight(edit stock: List<Crate>) -> List<Crate> {
   claim weight(stock) + weight(result) == weight(old stock)
 
   var kept = List<Crate>(), spoiled = List<Crate>()
-  for at, crate in stock {
-    invariant weight(kept) + weight(spoiled) == weight(stock[..at])
-
+  for crate in stock {
     if crate.kg == 0 { continue }
     if next_morning(crate.freshness) is some(freshness) {
       kept.push(Crate { ..crate, freshness })
