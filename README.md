@@ -29,10 +29,11 @@ The rivals can't see your purse, but they count what you spend, and "They guess"
 make of it. If it's low they wait you out, even if they're wrong.
 
 ## What's proved
-- **The first bid wins.** A bid that you can pay for buys that crate at the price that stood before
-  the current frame's events, and any other bid buys nothing. The clock drops a pound at a time,
-  never passes a rival's price, and stops for good at a sale. A rival who wins had the highest limit,
-  and pays the clock's price. That the terminal really showed that price is only tested.
+- **The first bid wins.** While the clock runs, a bid that you can pay for buys the crate at the price
+  that the game had ready to show, even if the next drop falls due at that instant. Any other bid buys
+  nothing. The clock drops a pound at a time, never passes a rival's limit, and stops for good at a
+  sale. A rival who wins had the highest limit, and pays the clock's price. That the terminal really
+  showed that price is only tested.
 - **Nobody overspends.** A rival never spends more than its budget, or has a budget that its purse
   can't cover. You never pay more than your purse.
 - **No peeking during a sale.** Whatever is in your shop, the clock's next tick and the rivals' plans
