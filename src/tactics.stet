@@ -41,22 +41,30 @@ pub data Step { reason: Reason, from: Pounds, to: Pounds }
 
 pub fn Step.change(self) -> Int { @to - @from }
 
+// The later lots can't fill the order that this crate suits.
+spec fn Situation.is_short(self) -> Bool { @to_come_kg < @needed_kg }
+
+// The room's guess is under three quarters of the going price.
+spec fn Situation.player_looks_broke(self) -> Bool { 4 * @purse_guess < 3 * @going_price }
+
 // What has to be so for a reason to be an honest account of a step.
 spec fn is_honest(step: Step, facts: Situation) -> Bool {
   rises = step.to > step.from
   falls = step.to < step.from
   match step.reason {
     :margin => falls
-    :room_pays_more => rises and facts.going_price > step.from
-    :room_pays_less => falls and facts.going_price < step.from
-    :running_short => rises and facts.to_come_kg < facts.needed_kg
-    :plenty_to_come => falls and 0 < facts.needed_kg and facts.needed_kg < facts.to_come_kg
+    :room_pays_more => rises and step.to <= facts.going_price
+    :room_pays_less => falls and step.to >= facts.going_price
+    :running_short => rises and facts.is_short()
+    :plenty_to_come => falls and 0 < facts.needed_kg and 2 * facts.needed_kg <= facts.to_come_kg
     :beaten => rises and facts.near_misses > 0
-    :player_seems_broke => falls and facts.purse_guess < facts.going_price
+    :player_seems_broke => falls and facts.player_looks_broke() and not facts.is_short()
     :not_worth_more => falls and step.to == facts.worth
     :saving_for_order => falls
-      and step.from + facts.other_orders_cost > facts.budget_left
+      and facts.needed_kg == 0
       and facts.other_orders_cost > 0
+      and step.from <= facts.budget_left
+      and step.to == max(facts.budget_left - facts.other_orders_cost, 0)
     :out_of_money => falls and step.to == facts.budget_left
   }
 }
@@ -70,6 +78,11 @@ pub type Plan {
   // The steps account for every pound between the crate's worth and the bid.
   claim @limit == @facts.worth + @steps.sum(step => step.to - step.from)
   claim every step in @steps { is_honest(step, @facts) }
+  // They run from the one to the other without a gap.
+  claim every at, step in @steps {
+    step.from == if at == 0 { @facts.worth } else { @steps[at - 1].to }
+  }
+  claim @limit == if @steps.is_empty() { @facts.worth } else { @steps[@steps.size - 1].to }
 
 fn Plan.move_to(edit self, price: Pounds, reason: Reason) {
   proved require price == @limit or is_honest(Step { reason, from: @limit, to: price }, @facts)

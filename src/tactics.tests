@@ -28,6 +28,20 @@ test "every rival waits out a player who seems broke, unless it's running short"
     == limit(who, Situation { ..calm, to_come_kg: 0 })
 }
 
+test "the player seems broke only below three quarters of the going price" {
+  who = each(Persona.all)
+  facts = Situation { ..calm, going_price: 80 }
+  expect decide(who, Situation { ..facts, purse_guess: 59 }).has(:player_seems_broke)
+  expect not decide(who, Situation { ..facts, purse_guess: each(60, 79) }).has(:player_seems_broke)
+}
+
+test "a rival is short below what its order needs, and has plenty from twice that" {
+  to_come_kg = each(9, 10, 19, 20)
+  plan = decide(each(Persona.all), Situation { ..calm, to_come_kg })
+  expect plan.has(:running_short) == (to_come_kg == 9)
+  expect plan.has(:plenty_to_come) == (to_come_kg == 20)
+}
+
 test "every rival follows the room's prices, and jumps earlier after near misses" {
   who = each(Persona.all)
   expect limit(who, Situation { ..calm, going_price: 95 }) > limit(who, calm)
