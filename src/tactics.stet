@@ -1,5 +1,7 @@
 // How a rival picks the price to bid at. A price can only be changed by a step that names its
 // reason, so the steps that the recap prints are the decision itself.
+part proofs/tactics
+
 import ./fish { Kilos, Pounds, percent_of }
 import ./persona { Persona }
 import ./room { seems_broke }
@@ -46,6 +48,11 @@ spec fn Situation.is_short(self) -> Bool { @to_come_kg < @needed_kg }
 
 // The room's guess is under three quarters of the going price.
 spec fn Situation.player_looks_broke(self) -> Bool { 4 * @purse_guess < 3 * @going_price }
+
+// What the rival can put toward this crate. Money for an order isn't spent on the counter.
+spec fn Situation.spendable(self) -> Int {
+  if @needed_kg > 0 { @budget_left } else { max(@budget_left - @other_orders_cost, 0) }
+}
 
 // What has to be so for a reason to be an honest account of a step.
 spec fn is_honest(step: Step, facts: Situation) -> Bool {
@@ -105,6 +112,7 @@ pub fn decide(who: Persona, facts: Situation) -> Plan {
   claim result.facts == facts
   claim result.limit <= facts.budget_left
   claim result.limit <= facts.worth
+  claim result.limit == limit_from(habit_price(who, facts.worth, facts.going_price), who, facts)
 
   var plan = Plan { facts, limit: facts.worth }
   if facts.worth == 0 { return plan }
@@ -140,6 +148,36 @@ pub fn decide(who: Persona, facts: Situation) -> Plan {
   }
 
   plan
+}
+
+// Take two situations that differ only in what's to come, where the rival is short in just one.
+// There it bids sooner by at least a tenth of the crate's worth, as far as worth and budget allow.
+pub proof fn jumps_earlier_when_short(who: Persona, calm: Situation, short: Situation) {
+  require short == Situation { ..calm, to_come_kg: short.to_come_kg }
+  require short.is_short(), not calm.is_short()
+  claim if decide(who, calm) returns usual and decide(who, short) returns hurried {
+    hurried.limit >= min(usual.limit + calm.worth / 10, min(calm.worth, calm.budget_left))
+  }
+
+  shortage_raises(habit_price(who, calm.worth, calm.going_price), who, calm, short)
+}
+
+// Take two that differ only in the room's guess, where the player seems broke in just one. There
+// the rival waits for at least a tenth off, unless it's short or money was already holding it back.
+pub proof fn waits_when_the_player_seems_broke(who: Persona, calm: Situation, broke: Situation) {
+  require broke == Situation { ..calm, purse_guess: broke.purse_guess }
+  require broke.player_looks_broke(), not calm.player_looks_broke()
+  claim if decide(who, calm) returns usual and decide(who, broke) returns waiting {
+    if calm.is_short() {
+      waiting.limit == usual.limit
+    } else if usual.limit == calm.spendable() {
+      waiting.limit <= usual.limit
+    } else {
+      waiting.limit <= usual.limit - usual.limit / 10
+    }
+  }
+
+  cunning_lowers(urged_price(habit_price(who, calm.worth, calm.going_price), who, calm), who)
 }
 
 pub fn Plan.has(self, reason: Reason) -> Bool { @steps.any(step => step.reason == reason) }
