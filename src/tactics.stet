@@ -43,6 +43,10 @@ pub data Step { reason: Reason, from: Pounds, to: Pounds }
 
 pub fn Step.change(self) -> Int { @to - @from }
 
+spec fn Step.distance(self) -> Int { max(@to, @from) - min(@to, @from) }
+
+spec fn Step.is_for_money(self) -> Bool { @reason is :out_of_money | :saving_for_order }
+
 // The later lots can't fill the order that this crate suits.
 spec fn Situation.is_short(self) -> Bool { @to_come_kg < @needed_kg }
 
@@ -90,9 +94,18 @@ pub type Plan {
     step.from == if at == 0 { @facts.worth } else { @steps[at - 1].to }
   }
   claim @limit == if @steps.is_empty() { @facts.worth } else { @steps[@steps.size - 1].to }
+  // If money held the rival back, it had the last word.
+  claim every step in @steps {
+    if step.is_for_money() { @steps[@steps.size - 1].is_for_money() }
+  }
+
+spec fn Plan.is_unconstrained(self) -> Bool {
+  every step in @steps { not step.is_for_money() }
+}
 
 fn Plan.move_to(edit self, price: Pounds, reason: Reason) {
   proved require price == @limit or is_honest(Step { reason, from: @limit, to: price }, @facts)
+  proved require reason is :out_of_money | :saving_for_order or @is_unconstrained()
   claim @limit == price and @facts == old @facts
 
   if price != @limit { @steps.push(Step { reason, from: @limit, to: price }) }
@@ -100,7 +113,7 @@ fn Plan.move_to(edit self, price: Pounds, reason: Reason) {
 }
 
 fn Plan.cut(edit self, percent: Size, reason: Reason) {
-  proved require percent <= 100
+  proved require percent <= 100, @is_unconstrained()
   proved require every to: Pounds {
     if to < @limit { is_honest(Step { reason, from: @limit, to }, @facts) }
   }
@@ -185,7 +198,15 @@ pub fn Plan.has(self, reason: Reason) -> Bool { @steps.any(step => step.reason =
 // The step that best explains the price. A lack of money overrides whatever came before it, and
 // otherwise it's the tactic that moved the price furthest. Returns none if only habit set it.
 pub fn Plan.main_step(self) -> Step? {
-  claim if result is some(step) { @steps.has(step) }
+  claim (result is none) == @steps.all(step => step.reason == :margin)
+  claim if result is some(main) { @steps.has(main) and main.reason != :margin }
+  claim if result is some(main) {
+    if @steps.any(step => step.is_for_money()) {
+      main.is_for_money() and main.to == @limit
+    } else {
+      every step in @steps { step.reason == :margin or step.distance() <= main.distance() }
+    }
+  }
 
   if @steps.last() is some(last) and last.reason is :out_of_money | :saving_for_order {
     return last
