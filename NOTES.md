@@ -29,6 +29,8 @@
 - Rivals' shops follow the same rules as the player's. Each morning's budget is drawn from the rival's
   purse, and a rival never bids more than a crate is worth to it.
 - A rival who's running short doesn't wait out a broke player.
+- The recap's main reason is a lack of money if that held the rival back, and otherwise the largest
+  step apart from the usual margin. It's never a rise that the crate's worth took back in full.
 - The room's guess starts at £140, falls by what the player pays and rises overnight by the market
   value of what they won. If they pay more than the guess, it supposes that they have as much again.
   The player seems broke when the guess is under three quarters of a crate's going price.

@@ -28,6 +28,7 @@ test tactic_for {
   Situation { ..calm, to_come_kg: 25 }  => "but waited with 25 kg to come"
   Situation { ..calm, near_misses: 2 }  => "and jumped after 2 near misses"
   Situation { ..calm, purse_guess: 9 }  => "but waited because you seemed broke"
+  Situation { ..calm, worth: 2 }        => "but not for more than its worth"
   Situation { ..calm, budget_left: 30 } => "but had only £30 left to spend"
 }
 

@@ -208,9 +208,17 @@ pub fn Plan.main_step(self) -> Step? {
     }
   }
 
+  // A rise that was taken back in full made no difference to the bid, so it never gets the credit.
+  claim if result is some(main) and main.to > main.from {
+    every step in @steps {
+      if step.reason == :not_worth_more { step.distance() < main.distance() }
+    }
+  }
+
   if @steps.last() is some(last) and last.reason is :out_of_money | :saving_for_order {
     return last
   }
 
-  @steps.filter(step => step.reason != :margin).max_by(step => step.change().abs())
+  moves = @steps.filter(step => step.reason != :margin)
+  moves.max_by(step => (step.change().abs(), step.reason == :not_worth_more))
 }

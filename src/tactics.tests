@@ -63,6 +63,13 @@ test "the steps of one decision" {
   expect main_reason(:morag, facts) == :out_of_money
 }
 
+test "a rise that was taken back in full isn't the main reason" {
+  facts = Situation { worth: 2, budget_left: 79, going_price: 34, purse_guess: 191 }
+  expect decide(:morag, facts).steps.map(step => (step.reason, step.to))
+    == [(:room_pays_more, 8), (:not_worth_more, 2)]
+  expect main_reason(:morag, facts) == :not_worth_more
+}
+
 test "money for an order isn't spent on the counter, but may go on another order" {
   facts = Situation { ..calm, other_orders_cost: 170 }
   expect limit(:morag, Situation { ..facts, needed_kg: 0 }) == 30
