@@ -45,12 +45,24 @@ pub type Shop {
   pub readonly stock: List<Crate> = [],
   pub readonly orders: List<Order> = [],
 }
+  // No two orders compete for the same fish, so a crate suits one at most.
+  claim has_one_per_species(@orders)
+
+spec fn has_one_per_species(orders: [Order]) -> Bool {
+  every at, order in orders {
+    every earlier in 0..at { orders[earlier].species != order.species }
+  }
+}
 
 pub fn Shop.new(purse: Pounds) -> Shop { Shop { opening_purse: purse, purse } }
 
 pub fn Shop.profit(self) -> Int { @purse - @opening_purse }
 
-pub fn Shop.take_order(edit self, take order: Order) { @orders.push(order) }
+pub fn Shop.take_order(edit self, take order: Order) {
+  proved require every other in @orders { other.species != order.species }
+
+  @orders.push(order)
+}
 
 pub fn Shop.buy(edit self, crate: Crate, price: Pounds) {
   proved require price <= @purse
@@ -75,7 +87,9 @@ pub fn Shop.trade(edit self, day: Day) -> Takings {
   // Restaurants get the oldest fish that they accept, and walk-in customers pick the freshest.
   @stock.sort_by(crate => crate.freshness.days)
   var deliveries = List<Delivery>()
-  for order in @orders {
+  for at, order in @orders {
+    invariant deliveries.size == at
+      and every done in 0..at { deliveries[done].order == @orders[done] }
     invariant weight(@stock) + weight_delivered(deliveries) == weight(old @stock)
 
     deliveries.push(deliver(edit @stock, order))
@@ -91,7 +105,7 @@ pub fn Shop.trade(edit self, day: Day) -> Takings {
 
   spoiled = age_overnight(edit @stock)
   takings = Takings { deliveries, counter, spoiled }
-  @orders = takings.deliveries.filter_map(delivery => still_open(delivery, day))
+  @orders = carry_over(takings.deliveries, day)
   @purse += takings.pounds()
   takings
 }
@@ -118,11 +132,19 @@ fn draw(edit stock: List<Crate>, species: Species, worst: Freshness, wanted: Kil
 
 fn deliver(edit stock: List<Crate>, order: Order) -> Delivery {
   claim weight(stock) + result.kg == weight(old stock)
-  claim result.kg <= order.kg
+  claim result.order == order and result.kg <= order.kg
 
   kg = total_kg(draw(edit stock, order.species, order.freshness, order.kg))
   bonus = if kg == order.kg { order.bonus } else { 0 }
   Delivery { order, kg, pounds: kg * order.pounds_per_kg + bonus }
+}
+
+// The orders that stay open for tomorrow.
+fn carry_over(deliveries: [Delivery], today: Day) -> List<Order> {
+  proved require has_one_per_species(deliveries.map(delivery => delivery.order))
+  claim has_one_per_species(result)
+
+  deliveries.filter_map(delivery => still_open(delivery, today))
 }
 
 fn still_open(delivery: Delivery, today: Day) -> Order? {
