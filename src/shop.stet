@@ -15,12 +15,39 @@ pub data Order {
   due: Day,
 }
 
+// The fish is of the species that was ordered, and isn't too old.
+pub spec fn suits(crate: Crate, order: Order) -> Bool {
+  crate.species == order.species and Int(crate.freshness) >= Int(order.freshness)
+}
+
+pub spec fn suitable_kg(crates: [Crate], order: Order) -> Int {
+  kg_of(crates, order.species, order.freshness)
+}
+
+// The kilos of one species that are at least this fresh.
+spec fn kg_of(crates: [Crate], species: Species, worst: Freshness) -> Int {
+  crates.sum(crate => if crate.species == species and Int(crate.freshness) >= Int(worst) {
+    crate.kg
+  } else {
+    0
+  })
+}
+
 pub fn Order.accepts(self, crate: Crate) -> Bool {
+  claim result == suits(crate, self)
+
   crate.species == @species and crate.freshness.days >= @freshness.days
 }
 
-// `order` is as it stood before the day's trade.
-pub data Delivery { order: Order, kg: Kilos, pounds: Pounds }
+// `order` is as it stood before the day's trade, and `sent` is the fish that it got.
+pub data Delivery { order: Order, sent: List<Crate>, kg: Kilos, pounds: Pounds }
+
+// The restaurant got only fish that it accepts, and paid the agreed price for just that.
+spec fn Delivery.is_as_agreed(self) -> Bool {
+  (every crate in @sent { suits(crate, @order) })
+    and @kg == weight(@sent)
+    and @pounds == @kg * @order.pounds_per_kg + if @kg == @order.kg { @order.bonus } else { 0 }
+}
 
 pub fn Delivery.is_complete(self) -> Bool { @kg == @order.kg }
 
@@ -84,6 +111,14 @@ pub fn Shop.trade(edit self, day: Day) -> Takings {
   claim @purse == old @purse + result.pounds()
   claim @purse >= old @purse
 
+  // Each order gets all that it wants, or else all on the ice that suits it.
+  claim result.deliveries.size == (old @orders).size
+  claim every at, delivery in result.deliveries {
+    delivery.order == (old @orders)[at]
+      and delivery.is_as_agreed()
+      and delivery.kg == min(delivery.order.kg, suitable_kg(old @stock, delivery.order))
+  }
+
   // Restaurants get the oldest fish that they accept, and walk-in customers pick the freshest.
   @stock.sort_by(crate => crate.freshness.days)
   var deliveries = List<Delivery>()
@@ -91,6 +126,14 @@ pub fn Shop.trade(edit self, day: Day) -> Takings {
     invariant deliveries.size == at
       and every done in 0..at { deliveries[done].order == @orders[done] }
     invariant weight(@stock) + weight_delivered(deliveries) == weight(old @stock)
+    invariant every delivery in deliveries {
+      delivery.is_as_agreed()
+        and delivery.kg == min(delivery.order.kg, suitable_kg(old @stock, delivery.order))
+    }
+
+    invariant every later in at..@orders.size {
+      suitable_kg(@stock, @orders[later]) == suitable_kg(old @stock, @orders[later])
+    }
 
     deliveries.push(deliver(edit @stock, order))
   }
@@ -113,10 +156,23 @@ pub fn Shop.trade(edit self, day: Day) -> Takings {
 // Takes up to `wanted` kilos from the front of the stock, of fish that's at least this fresh.
 fn draw(edit stock: List<Crate>, species: Species, worst: Freshness, wanted: Kilos) -> List<Crate> {
   claim weight(stock) + weight(result) == weight(old stock)
-  claim weight(result) <= wanted
+  claim weight(result) == min(wanted, kg_of(old stock, species, worst))
+  claim every crate in result {
+    crate.species == species and Int(crate.freshness) >= Int(worst)
+  }
+
+  claim every kind: Species, grade: Freshness {
+    kg_of(stock, kind, grade) + kg_of(result, kind, grade) == kg_of(old stock, kind, grade)
+  }
 
   var drawn = List<Crate>(), left = wanted
-  for edit crate in stock {
+  for at, edit crate in stock {
+    invariant weight(drawn) == wanted - left
+    invariant weight(drawn) == min(wanted, kg_of((old stock)[..at], species, worst))
+    invariant every kind: Species, grade: Freshness {
+      kg_of(stock, kind, grade) + kg_of(drawn, kind, grade) == kg_of(old stock, kind, grade)
+    }
+
     invariant weight(stock) + weight(drawn) == weight(old stock)
 
     kg = min(crate.kg, left)
@@ -132,11 +188,16 @@ fn draw(edit stock: List<Crate>, species: Species, worst: Freshness, wanted: Kil
 
 fn deliver(edit stock: List<Crate>, order: Order) -> Delivery {
   claim weight(stock) + result.kg == weight(old stock)
-  claim result.order == order and result.kg <= order.kg
+  claim result.order == order and result.is_as_agreed()
+  claim result.kg == min(order.kg, suitable_kg(old stock, order))
+  claim every kind: Species, grade: Freshness {
+    if kind != order.species { kg_of(stock, kind, grade) == kg_of(old stock, kind, grade) }
+  }
 
-  kg = total_kg(draw(edit stock, order.species, order.freshness, order.kg))
+  sent = draw(edit stock, order.species, order.freshness, order.kg)
+  kg = total_kg(sent)
   bonus = if kg == order.kg { order.bonus } else { 0 }
-  Delivery { order, kg, pounds: kg * order.pounds_per_kg + bonus }
+  Delivery { order, sent, kg, pounds: kg * order.pounds_per_kg + bonus }
 }
 
 // The orders that stay open for tomorrow.

@@ -45,6 +45,7 @@ test "restaurants get the oldest fish that they accept, and the counter the fres
   stock = [cod(5, :prime), cod(5, :tired), cod(5, :fair)]
   var shop = shop_with(stock, [cod_order(5, :fair, :monday)])
   takings = shop.trade(:monday)
+  expect takings.deliveries[0].sent == [cod(5, :fair)]
   expect takings.counter == [cod(5, :prime)] and takings.spoiled == [cod(5, :tired)]
 }
 
