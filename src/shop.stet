@@ -66,6 +66,19 @@ spec fn weight(crates: [Crate]) -> Int { crates.sum(crate => crate.kg) }
 
 spec fn weight_delivered(deliveries: [Delivery]) -> Int { deliveries.sum(delivery => delivery.kg) }
 
+// The kilos of one species that have just this many days left.
+spec fn kg_lasting(crates: [Crate], species: Species, days: Int) -> Int {
+  crates.sum(crate => if crate.species == species and crate.freshness.days == days {
+    crate.kg
+  } else {
+    0
+  })
+}
+
+spec fn kg_sent(deliveries: [Delivery], species: Species, days: Int) -> Int {
+  deliveries.sum(delivery => kg_lasting(delivery.sent, species, days))
+}
+
 pub type Shop {
   pub readonly opening_purse: Pounds,
   pub readonly purse: Pounds,
@@ -108,6 +121,19 @@ pub fn Shop.trade(edit self, day: Day) -> Takings {
       + weight(result.counter)
       + weight(result.spoiled)
       + weight(@stock)
+
+  // That holds for each species and age too. Only fish on its last day spoils, and the rest loses
+  // exactly a day.
+  claim every species: Species, days: Int {
+    kg_lasting(old @stock, species, days)
+      == kg_sent(result.deliveries, species, days)
+        + kg_lasting(result.counter, species, days)
+        + kg_lasting(result.spoiled, species, days)
+        + kg_lasting(@stock, species, days - 1)
+  }
+
+  claim every crate in result.spoiled { crate.freshness == :tired }
+
   claim @purse == old @purse + result.pounds()
   claim @purse >= old @purse
 
@@ -131,6 +157,11 @@ pub fn Shop.trade(edit self, day: Day) -> Takings {
         and delivery.kg == min(delivery.order.kg, suitable_kg(old @stock, delivery.order))
     }
 
+    invariant every kind: Species, days: Int {
+      kg_lasting(@stock, kind, days) + kg_sent(deliveries, kind, days)
+        == kg_lasting(old @stock, kind, days)
+    }
+
     invariant every later in at..@orders.size {
       suitable_kg(@stock, @orders[later]) == suitable_kg(old @stock, @orders[later])
     }
@@ -141,6 +172,13 @@ pub fn Shop.trade(edit self, day: Day) -> Takings {
   @stock.reverse()
   var counter = List<Crate>()
   for species in Species.all {
+    invariant every kind: Species, days: Int {
+      kg_lasting(@stock, kind, days)
+          + kg_sent(deliveries, kind, days)
+          + kg_lasting(counter, kind, days)
+        == kg_lasting(old @stock, kind, days)
+    }
+
     invariant weight(@stock) + weight_delivered(deliveries) + weight(counter) == weight(old @stock)
 
     counter.append(draw(edit @stock, species, :tired, day.scale(species.counter_kg)))
@@ -165,9 +203,19 @@ fn draw(edit stock: List<Crate>, species: Species, worst: Freshness, wanted: Kil
     kg_of(stock, kind, grade) + kg_of(result, kind, grade) == kg_of(old stock, kind, grade)
   }
 
+  claim every kind: Species, days: Int {
+    kg_lasting(stock, kind, days) + kg_lasting(result, kind, days)
+      == kg_lasting(old stock, kind, days)
+  }
+
   var drawn = List<Crate>(), left = wanted
   for at, edit crate in stock {
     invariant weight(drawn) == wanted - left
+    invariant every kind: Species, days: Int {
+      kg_lasting(stock, kind, days) + kg_lasting(drawn, kind, days)
+        == kg_lasting(old stock, kind, days)
+    }
+
     invariant weight(drawn) == min(wanted, kg_of((old stock)[..at], species, worst))
     invariant every kind: Species, grade: Freshness {
       kg_of(stock, kind, grade) + kg_of(drawn, kind, grade) == kg_of(old stock, kind, grade)
@@ -194,6 +242,11 @@ fn deliver(edit stock: List<Crate>, order: Order) -> Delivery {
     if kind != order.species { kg_of(stock, kind, grade) == kg_of(old stock, kind, grade) }
   }
 
+  claim every kind: Species, days: Int {
+    kg_lasting(stock, kind, days) + kg_lasting(result.sent, kind, days)
+      == kg_lasting(old stock, kind, days)
+  }
+
   sent = draw(edit stock, order.species, order.freshness, order.kg)
   kg = total_kg(sent)
   bonus = if kg == order.kg { order.bonus } else { 0 }
@@ -216,6 +269,11 @@ fn still_open(delivery: Delivery, today: Day) -> Order? {
 // Returns what spoiled. Empty crates are thrown out.
 fn age_overnight(edit stock: List<Crate>) -> List<Crate> {
   claim weight(stock) + weight(result) == weight(old stock)
+  claim every crate in result { crate.freshness == :tired }
+  claim every kind: Species, days: Int {
+    kg_lasting(stock, kind, days - 1) + kg_lasting(result, kind, days)
+      == kg_lasting(old stock, kind, days)
+  }
 
   var kept = List<Crate>(), spoiled = List<Crate>()
   for crate in stock {
