@@ -15,22 +15,21 @@ pub data Order {
   due: Day,
 }
 
-// The fish is of the species that was ordered, and isn't too old.
+// The fish is of this species, and isn't too old.
+spec fn is_at_least(crate: Crate, species: Species, worst: Freshness) -> Bool {
+  crate.species == species and Int(crate.freshness) >= Int(worst)
+}
+
+spec fn kg_of(crates: [Crate], species: Species, worst: Freshness) -> Int {
+  crates.sum(crate => if is_at_least(crate, species, worst) { crate.kg } else { 0 })
+}
+
 pub spec fn suits(crate: Crate, order: Order) -> Bool {
-  crate.species == order.species and Int(crate.freshness) >= Int(order.freshness)
+  is_at_least(crate, order.species, order.freshness)
 }
 
 pub spec fn suitable_kg(crates: [Crate], order: Order) -> Int {
   kg_of(crates, order.species, order.freshness)
-}
-
-// The kilos of one species that are at least this fresh.
-spec fn kg_of(crates: [Crate], species: Species, worst: Freshness) -> Int {
-  crates.sum(crate => if crate.species == species and Int(crate.freshness) >= Int(worst) {
-    crate.kg
-  } else {
-    0
-  })
 }
 
 pub fn Order.accepts(self, crate: Crate) -> Bool {
@@ -54,7 +53,19 @@ pub fn Delivery.is_complete(self) -> Bool { @kg == @order.kg }
 // One day's trade. There's a delivery for every order, even if it got nothing.
 pub data Takings { deliveries: List<Delivery>, counter: List<Crate>, spoiled: List<Crate> }
 
+// What the restaurants and the counter's customers have to pay.
+pub spec fn Takings.owed(self) -> Int {
+  @deliveries.sum(delivery => delivery.pounds) + @counter.sum(sold => counter_price(sold))
+}
+
+// The price of a kilo is rounded down to a whole pound.
+spec fn counter_price(sold: Crate) -> Int {
+  sold.kg * (sold.species.pounds_per_kg * sold.freshness.percent_of_price / 100)
+}
+
 pub fn Takings.pounds(self) -> Int {
+  claim result == @owed()
+
   @deliveries.sum(delivery => delivery.pounds) + @counter.sum(sold => sold.market_value())
 }
 
@@ -78,6 +89,8 @@ spec fn kg_lasting(crates: [Crate], species: Species, days: Int) -> Int {
 spec fn kg_sent(deliveries: [Delivery], species: Species, days: Int) -> Int {
   deliveries.sum(delivery => kg_lasting(delivery.sent, species, days))
 }
+
+spec fn demand(species: Species, day: Day) -> Int { species.counter_kg * day.trade_percent / 100 }
 
 pub type Shop {
   pub readonly opening_purse: Pounds,
@@ -134,8 +147,16 @@ pub fn Shop.trade(edit self, day: Day) -> Takings {
 
   claim every crate in result.spoiled { crate.freshness == :tired }
 
-  claim @purse == old @purse + result.pounds()
-  claim @purse >= old @purse
+  // The counter sells as much as it has customers for, out of what the restaurants left.
+  claim every species: Species {
+    sold = kg_of(result.counter, species, :tired)
+    unsold = kg_of(result.spoiled, species, :tired) + kg_of(@stock, species, :tired)
+    sold == min(demand(species, day), sold + unsold)
+  }
+
+  // The shop is paid for all that it sold, and for nothing else.
+  claim @purse == old @purse + result.owed()
+  claim @purse >= old @purse and @opening_purse == old @opening_purse
 
   // Each order gets all that it wants, or else all on the ice that suits it.
   claim result.deliveries.size == (old @orders).size
@@ -144,6 +165,9 @@ pub fn Shop.trade(edit self, day: Day) -> Takings {
       and delivery.is_as_agreed()
       and delivery.kg == min(delivery.order.kg, suitable_kg(old @stock, delivery.order))
   }
+
+  // What's still wanted stays on order until it's due.
+  claim @orders == result.deliveries.filter_map(delivery => still_open(delivery, day))
 
   // Restaurants get the oldest fish that they accept, and walk-in customers pick the freshest.
   @stock.sort_by(crate => crate.freshness.days)
@@ -170,20 +194,7 @@ pub fn Shop.trade(edit self, day: Day) -> Takings {
   }
 
   @stock.reverse()
-  var counter = List<Crate>()
-  for species in Species.all {
-    invariant every kind: Species, days: Int {
-      kg_lasting(@stock, kind, days)
-          + kg_sent(deliveries, kind, days)
-          + kg_lasting(counter, kind, days)
-        == kg_lasting(old @stock, kind, days)
-    }
-
-    invariant weight(@stock) + weight_delivered(deliveries) + weight(counter) == weight(old @stock)
-
-    counter.append(draw(edit @stock, species, :tired, day.scale(species.counter_kg)))
-  }
-
+  counter = serve_counter(edit @stock, day)
   spoiled = age_overnight(edit @stock)
   takings = Takings { deliveries, counter, spoiled }
   @orders = carry_over(takings.deliveries, day)
@@ -191,37 +202,28 @@ pub fn Shop.trade(edit self, day: Day) -> Takings {
   takings
 }
 
+// However the fish is counted, the two parts add up to the whole.
+spec fn splits_into(whole: [Crate], rest: [Crate], taken: [Crate]) -> Bool {
+  weight(rest) + weight(taken) == weight(whole)
+    and (every kind: Species, worst: Freshness {
+      kg_of(rest, kind, worst) + kg_of(taken, kind, worst) == kg_of(whole, kind, worst)
+    })
+    and every kind: Species, days: Int {
+      kg_lasting(rest, kind, days) + kg_lasting(taken, kind, days) == kg_lasting(whole, kind, days)
+    }
+}
+
 // Takes up to `wanted` kilos from the front of the stock, of fish that's at least this fresh.
 fn draw(edit stock: List<Crate>, species: Species, worst: Freshness, wanted: Kilos) -> List<Crate> {
-  claim weight(stock) + weight(result) == weight(old stock)
+  claim splits_into(old stock, stock, result)
   claim weight(result) == min(wanted, kg_of(old stock, species, worst))
-  claim every crate in result {
-    crate.species == species and Int(crate.freshness) >= Int(worst)
-  }
-
-  claim every kind: Species, grade: Freshness {
-    kg_of(stock, kind, grade) + kg_of(result, kind, grade) == kg_of(old stock, kind, grade)
-  }
-
-  claim every kind: Species, days: Int {
-    kg_lasting(stock, kind, days) + kg_lasting(result, kind, days)
-      == kg_lasting(old stock, kind, days)
-  }
+  claim every crate in result { is_at_least(crate, species, worst) }
 
   var drawn = List<Crate>(), left = wanted
   for at, edit crate in stock {
+    invariant splits_into(old stock, stock, drawn)
     invariant weight(drawn) == wanted - left
-    invariant every kind: Species, days: Int {
-      kg_lasting(stock, kind, days) + kg_lasting(drawn, kind, days)
-        == kg_lasting(old stock, kind, days)
-    }
-
     invariant weight(drawn) == min(wanted, kg_of((old stock)[..at], species, worst))
-    invariant every kind: Species, grade: Freshness {
-      kg_of(stock, kind, grade) + kg_of(drawn, kind, grade) == kg_of(old stock, kind, grade)
-    }
-
-    invariant weight(stock) + weight(drawn) == weight(old stock)
 
     kg = min(crate.kg, left)
     if kg > 0 and crate.species == species and crate.freshness.days >= worst.days {
@@ -253,6 +255,37 @@ fn deliver(edit stock: List<Crate>, order: Order) -> Delivery {
   Delivery { order, sent, kg, pounds: kg * order.pounds_per_kg + bonus }
 }
 
+fn serve_counter(edit stock: List<Crate>, day: Day) -> List<Crate> {
+  claim splits_into(old stock, stock, result)
+  claim every kind: Species {
+    kg_of(result, kind, :tired) == salable_kg(old stock, kind, day)
+  }
+
+  var sold = List<Crate>()
+  for at, species in Species.all {
+    invariant splits_into(old stock, stock, sold)
+    invariant every kind: Species {
+      kg_of(sold, kind, :tired) == if Int(kind) < at { salable_kg(old stock, kind, day) } else { 0 }
+    }
+
+    drawn = draw(edit stock, species, :tired, day.scale(species.counter_kg))
+    prove Int(species) == at
+    prove kg_of(drawn, species, :tired) == weight(drawn)
+    prove weight(drawn) == salable_kg(old stock, species, day)
+    prove every kind: Species {
+      if kind != species { kg_of(drawn, kind, :tired) == 0 }
+    }
+
+    sold.append(drawn)
+  }
+
+  sold
+}
+
+spec fn salable_kg(stock: [Crate], species: Species, day: Day) -> Int {
+  min(demand(species, day), kg_of(stock, species, :tired))
+}
+
 // The orders that stay open for tomorrow.
 fn carry_over(deliveries: [Delivery], today: Day) -> List<Order> {
   proved require has_one_per_species(deliveries.map(delivery => delivery.order))
@@ -262,6 +295,12 @@ fn carry_over(deliveries: [Delivery], today: Day) -> List<Order> {
 }
 
 fn still_open(delivery: Delivery, today: Day) -> Order? {
+  spec order = delivery.order
+  claim (result is not none) == (delivery.kg < order.kg and Int(today) < Int(order.due))
+  claim if result is some(rest) {
+    rest.kg + delivery.kg == order.kg and rest == Order { ..order, kg: rest.kg }
+  }
+
   if delivery.is_complete() or Int(delivery.order.due) <= Int(today) { return none }
   Order { ..delivery.order, kg: delivery.order.kg - delivery.kg }
 }
@@ -270,6 +309,10 @@ fn still_open(delivery: Delivery, today: Day) -> Order? {
 fn age_overnight(edit stock: List<Crate>) -> List<Crate> {
   claim weight(stock) + weight(result) == weight(old stock)
   claim every crate in result { crate.freshness == :tired }
+  claim every kind: Species {
+    kg_of(stock, kind, :tired) + kg_of(result, kind, :tired) == kg_of(old stock, kind, :tired)
+  }
+
   claim every kind: Species, days: Int {
     kg_lasting(stock, kind, days - 1) + kg_lasting(result, kind, days)
       == kg_lasting(old stock, kind, days)
