@@ -77,3 +77,75 @@ test "an appraisal is what buying the crate really adds" (
   expect appraisal.order_kg >= 0 and appraisal.counter_kg >= 0
   expect appraisal.order_kg + appraisal.counter_kg <= crate.kg
 }
+
+// A slow model of a day's trade, which handles one kilo at a time.
+data Kilo { species: Species, days: Int }
+data ModelShop { purse: Int, ice: List<Kilo>, orders: List<Order> }
+
+fn kilos(crates: [Crate]) -> List<Kilo> {
+  crates
+    .flat_map(crate => List.filled(crate.kg, Kilo {
+      species: crate.species,
+      days: crate.freshness.days,
+    }))
+    .sorted_by(kilo => (Int(kilo.species), kilo.days))
+}
+
+// Takes a kilo of the first of these ages that's on the ice, and returns its age.
+fn ModelShop.pick(edit self, species: Species, ages: [Int]) -> Int? {
+  for days in ages {
+    at = @ice.find(Kilo { species, days }) else continue
+    return @ice.remove(at).days
+  }
+
+  none
+}
+
+// Returns how many kilos spoiled.
+fn ModelShop.trade(edit self, day: Day) -> Int {
+  var orders = copy @orders
+  for edit order in orders {
+    oldest_first = [1, 2, 3, 4].filter(days => days >= order.freshness.days)
+    while order.kg > 0 and @pick(order.species, oldest_first) is not none {
+      order.kg -= 1
+      @purse += order.pounds_per_kg
+      if order.kg == 0 { @purse += order.bonus }
+    }
+  }
+
+  @orders = orders.filter(order => order.kg > 0 and Int(order.due) > Int(day))
+  for species in Species.all {
+    for _ in 0..species.counter_kg * day.trade_percent / 100 {
+      days = @pick(species, [4, 3, 2, 1]) else break
+      @purse += species.pounds_per_kg * [60, 75, 90, 100][days - 1] / 100
+    }
+  }
+
+  for edit kilo in @ice { kilo.days -= 1 }
+  spoiled = @ice.count(kilo => kilo.days == 0)
+  @ice.retain(kilo => kilo.days > 0)
+  spoiled
+}
+
+data Morning { crates: List<SmallCrate>, orders: List<SmallOrder> }
+
+test "a week's trade agrees with selling a kilo at a time" (mornings: [Morning; 7]) {
+  var shop = Shop.new(0), model = ModelShop { purse: 0, ice: [], orders: [] }
+  for day in Day.all {
+    morning = mornings[Int(day)]
+    for crate in morning.crates {
+      shop.buy(crate, 0)
+      model.ice.append(kilos([crate]))
+    }
+
+    for order in morning.orders {
+      if model.orders.any(other => other.species == order.species) { continue }
+      shop.take_order(order)
+      model.orders.push(order)
+    }
+
+    expect total_kg(shop.trade(day).spoiled) == model.trade(day)
+    expect shop.purse == model.purse and shop.orders == model.orders
+    expect kilos(shop.stock) == model.ice.sorted_by(kilo => (Int(kilo.species), kilo.days))
+  }
+}
