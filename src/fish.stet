@@ -36,7 +36,16 @@ pub fn Crate.price_per_kg(self) -> Pounds {
 }
 
 // What the crate would fetch if every kilo sold over the counter today. The whole room knows this.
-pub fn Crate.market_value(self) -> Pounds { @kg * @price_per_kg() }
+pub fn Crate.market_value(self) -> Pounds {
+  claim result == @exact_value()
+
+  @kg * @price_per_kg()
+}
+
+// The price of a kilo is rounded down to a whole pound.
+pub spec fn Crate.exact_value(self) -> Int {
+  @kg * (@species.pounds_per_kg * @freshness.percent_of_price / 100)
+}
 
 // Rounds down.
 pub fn percent_of(amount: Size, percent: Size) -> Size { amount * percent / 100 }

@@ -26,7 +26,13 @@ pub fn Room.new() -> Room { Room {} }
 
 // What the room expects this crate to fetch.
 pub fn Room.going_price(self, crate: Crate) -> Pounds {
+  claim result == @exact_going_price(crate)
+
   percent_of(crate.market_value(), @percent_for(crate.species))
+}
+
+pub spec fn Room.exact_going_price(self, crate: Crate) -> Int {
+  crate.exact_value() * (@going_percent.get(crate.species) else opening_percent) / 100
 }
 
 fn Room.percent_for(self, species: Species) -> Size {

@@ -55,12 +55,7 @@ pub data Takings { deliveries: List<Delivery>, counter: List<Crate>, spoiled: Li
 
 // What the restaurants and the counter's customers have to pay.
 pub spec fn Takings.owed(self) -> Int {
-  @deliveries.sum(delivery => delivery.pounds) + @counter.sum(sold => counter_price(sold))
-}
-
-// The price of a kilo is rounded down to a whole pound.
-spec fn counter_price(sold: Crate) -> Int {
-  sold.kg * (sold.species.pounds_per_kg * sold.freshness.percent_of_price / 100)
+  @deliveries.sum(delivery => delivery.pounds) + @counter.sum(sold => sold.exact_value())
 }
 
 pub fn Takings.pounds(self) -> Int {
@@ -334,7 +329,13 @@ fn age_overnight(edit stock: List<Crate>) -> List<Crate> {
 
 // How many more kilos this order needs than the shop has on ice for it.
 pub fn Shop.shortfall(self, order: Order) -> Kilos {
+  claim result == @exact_shortfall(order)
+
   max(order.kg - total_kg(@stock.filter(crate => order.accepts(crate))), 0)
+}
+
+pub spec fn Shop.exact_shortfall(self, order: Order) -> Int {
+  max(order.kg - suitable_kg(@stock, order), 0)
 }
 
 // What some fish will bring in, and how much of it goes to restaurants and over the counter.
