@@ -21,6 +21,12 @@ pub type Auction {
       @lot.plans[seat].limit <= @rivals[seat].budget - @rivals[seat].spent
     }
   }
+  // Every rival has thought again for this lot, knowing how the ones before it went.
+  claim if @lot.outcome is none {
+    every seat in 0..@rivals.size {
+      @lot.plans[seat] == @rivals[seat].plan(@lot.crate, @to_come, @room, @day)
+    }
+  }
 
 pub fn Auction.new(
   day: Day,
@@ -34,9 +40,13 @@ pub fn Auction.new(
   Auction { day, rivals, room, lot, to_come: copy crates[1..] }
 }
 
-// Every rival thinks again for each lot, knowing how the ones before it went.
 fn put_up(crate: Crate, later: [Crate], rivals: [Rival], room: Room, day: Day) -> Lot {
+  claim result.crate == crate and result.outcome is none and result.price == result.opening
   claim result.plans.size == rivals.size
+  claim every seat in 0..rivals.size {
+    result.plans[seat] == rivals[seat].plan(crate, later, room, day)
+  }
+
   claim every seat in 0..rivals.size {
     result.plans[seat].limit <= rivals[seat].budget - rivals[seat].spent
   }
@@ -47,6 +57,9 @@ fn put_up(crate: Crate, later: [Crate], rivals: [Rival], room: Room, day: Day) -
 pub fn Auction.next_lot(edit self) {
   require not @lot.is_open(), not @to_come.is_empty()
   claim @earlier == old @earlier + [old @lot]
+  claim [@lot.crate] + @to_come == old @to_come
+  claim @lot.outcome is none and @lot.price == @lot.opening
+  claim @rivals == old @rivals and identical(@room, old @room)
 
   crate = @to_come.remove(0)
   @earlier.push(replace(edit @lot, put_up(crate, @to_come, @rivals, @room, @day)))
@@ -65,7 +78,17 @@ pub fn Auction.buyer(self, lot: Lot) -> Buyer? {
   }
 }
 
+// The plans that the rivals bid by are the ones that are kept for the recap.
+spec fn Auction.keeps_record_of(self, before: Auction) -> Bool {
+  @lot.crate == before.lot.crate
+    and @lot.plans == before.lot.plans
+    and @earlier == before.earlier
+    and @to_come == before.to_come
+}
+
 pub fn Auction.tick(edit self) {
+  claim @keeps_record_of(old self)
+
   // The rival who wins pays the price that was on the clock, and nobody else pays anything.
   claim @rivals.size == (old @rivals).size
   claim every seat in 0..@rivals.size {
@@ -83,6 +106,7 @@ pub fn Auction.tick(edit self) {
 
 pub fn Auction.take_player_bid(edit self) {
   proved require @lot.outcome is none
+  claim @keeps_record_of(old self)
   claim @lot.outcome == :won_by_player and @lot.price == (old @lot).price
 
   @lot.take_player_bid()
@@ -106,6 +130,7 @@ fn Auction.learn_from_sale(edit self) {
 // The rivals go off to sell what they won.
 pub fn Auction.close(edit self) {
   require @is_over()
+  claim @keeps_record_of(old self) and @lot == old @lot
 
   for edit rival in @rivals { rival.trade(@day) }
   @room.sleep()
