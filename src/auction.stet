@@ -86,8 +86,24 @@ spec fn Auction.keeps_record_of(self, before: Auction) -> Bool {
     and @to_come == before.to_come
 }
 
+// The room has seen how the lot ended, and each rival's near misses are up to date.
+spec fn Auction.has_learned_since(self, before: Auction) -> Bool {
+  @room.has_seen(before.room, @lot.crate, @lot.price, @lot.outcome == :won_by_player)
+    and @rivals.size == before.rivals.size
+    and every seat, rival in before.rivals {
+      missed = if @lot.was_narrowly_lost_by(seat) { 1 } else { 0 }
+      @rivals[seat].near_misses
+        == if @lot.outcome == :won_by_rival(seat) { 0 } else { rival.near_misses + missed }
+    }
+}
+
 pub fn Auction.tick(edit self) {
   claim @keeps_record_of(old self)
+  claim if (old @lot).is_open() and not @lot.is_open() {
+    @has_learned_since(old self)
+  } else {
+    @rivals == old @rivals and identical(@room, old @room)
+  }
 
   // The rival who wins pays the price that was on the clock, and nobody else pays anything.
   claim @rivals.size == (old @rivals).size
@@ -106,7 +122,7 @@ pub fn Auction.tick(edit self) {
 
 pub fn Auction.take_player_bid(edit self) {
   proved require @lot.outcome is none
-  claim @keeps_record_of(old self)
+  claim @keeps_record_of(old self) and @has_learned_since(old self)
   claim @lot.outcome == :won_by_player and @lot.price == (old @lot).price
 
   @lot.take_player_bid()
@@ -116,9 +132,12 @@ pub fn Auction.take_player_bid(edit self) {
 fn Auction.learn_from_sale(edit self) {
   proved require @lot.outcome is not none
   claim @lot == old @lot and @rivals.size == (old @rivals).size
-  claim every seat in 0..@rivals.size {
-    @rivals[seat].spent == (old @rivals)[seat].spent
-      and @rivals[seat].shop.purse == (old @rivals)[seat].shop.purse
+  claim @room.has_seen(old @room, @lot.crate, @lot.price, @lot.outcome == :won_by_player)
+  claim every seat, rival in old @rivals {
+    missed = if @lot.was_narrowly_lost_by(seat) { 1 } else { 0 }
+    @rivals[seat].near_misses == rival.near_misses + missed
+      and @rivals[seat].spent == rival.spent
+      and @rivals[seat].shop == rival.shop
   }
 
   @room.observe(Sale { crate: @lot.crate, price: @lot.price, buyer: @buyer(@lot) })

@@ -45,8 +45,16 @@ pub fn Lot.keenest(self) -> Size? { @plans.find_max_by(plan => plan.limit) }
 
 // Whether someone else took the crate when this rival was close to bidding.
 pub fn Lot.was_near_miss(self, seat: Size) -> Bool {
+  claim result == @was_narrowly_lost_by(seat)
+
   if @outcome is none or @outcome == :withdrawn or @outcome == :won_by_rival(seat) { return false }
   @plans[seat].limit * 5 >= @price * 4
+}
+
+pub spec fn Lot.was_narrowly_lost_by(self, seat: Int) -> Bool {
+  has_lost =
+    @outcome == :won_by_player or (@outcome is some(:won_by_rival(winner)) and winner != seat)
+  has_lost and @plans.get(seat) is some(plan) and 5 * (@price - plan.limit) <= @price
 }
 
 // Ends the current price's time on the screen. A rival who wants the crate at this price gets it,

@@ -14,7 +14,7 @@ pub type Rival {
   // The most that the rival may spend this morning, and what it has spent of that.
   pub readonly budget: Pounds = 0,
   pub readonly spent: Pounds = 0,
-  near_misses: Size = 0,
+  pub readonly near_misses: Size = 0,
 }
   // A rival never spends more than its budget, and always has the money for the rest of it.
   claim @spent <= @budget
@@ -26,6 +26,9 @@ pub fn Rival.new(who: Persona) -> Rival { Rival { who, shop: Shop.new(2 * who.bu
 pub fn Rival.budget_left(self) -> Pounds { @budget - @spent }
 
 pub fn Rival.start_morning(edit self, edit rng: Rng, day: Day, crates: [Crate]) {
+  claim @spent == 0 and @near_misses == 0
+  claim @shop.purse == old @shop.purse and @shop.stock == old @shop.stock
+
   @budget = min(harbor.vary(edit rng, day.scale(@who.budget), 70, 125), @shop.purse)
   @spent = 0
   @near_misses = 0

@@ -44,8 +44,29 @@ pub fn seems_broke(purse_guess: Pounds, going_price: Pounds) -> Bool {
   purse_guess * 4 < going_price * 3
 }
 
+// The room is as it was before, except for what it makes of this one sale.
+pub spec fn Room.has_seen(
+  self,
+  before: Room,
+  crate: Crate,
+  price: Pounds,
+  is_players: Bool,
+) -> Bool {
+  guess = before.purse_guess
+  crate.exact_value() > 0
+    and @purse_guess
+      == (if not is_players { guess } else if price > guess { price } else { guess - price })
+    and @player_haul == before.player_haul + (if is_players { crate.exact_value() } else { 0 })
+    and every species: Species {
+      earlier = before.percent_for(species)
+      latest = if species == crate.species { 100 * price / crate.exact_value() } else { earlier }
+      @percent_for(species) == (earlier + latest) / 2
+    }
+}
+
 pub fn Room.observe(edit self, sale: Sale) {
   require sale.crate.market_value() > 0
+  claim @has_seen(old self, sale.crate, sale.price, sale.buyer == :player)
 
   // The latest sale counts for as much as all the earlier ones together.
   percent = sale.price * 100 / sale.crate.market_value()
@@ -61,6 +82,9 @@ pub fn Room.observe(edit self, sale: Sale) {
 
 // Nobody sees the player's takings, so the room supposes that the fish sold at market value.
 pub fn Room.sleep(edit self) {
+  claim @purse_guess == old @purse_guess + old @player_haul and @player_haul == 0
+  claim identical(@going_percent, old @going_percent)
+
   @purse_guess += @player_haul
   @player_haul = 0
 }
