@@ -15,6 +15,10 @@ pub type Auction {
   pub readonly to_come: List<Crate>,
 }
   claim @lot.plans.size == @rivals.size
+  // What counts against a rival's budget is the price of every lot that it has won this morning.
+  claim every seat in 0..@rivals.size {
+    @rivals[seat].spent == @earlier.sum(lot => lot.cost_to(seat)) + @lot.cost_to(seat)
+  }
   // Any bid that a rival might make is one that it can pay.
   claim if @lot.outcome is none {
     every seat in 0..@rivals.size {
@@ -35,6 +39,7 @@ pub fn Auction.new(
   take room: Room,
 ) -> Auction {
   require crates.size > 0
+  proved require every rival in rivals { rival.spent == 0 }
 
   lot = put_up(crates[0], crates[1..], rivals, room, day)
   Auction { day, rivals, room, lot, to_come: copy crates[1..] }
@@ -97,21 +102,28 @@ spec fn Auction.has_learned_since(self, before: Auction) -> Bool {
     }
 }
 
+spec fn Auction.keeps_budgets_of(self, before: Auction) -> Bool {
+  @rivals.size == before.rivals.size
+    and every seat, rival in before.rivals { @rivals[seat].budget == rival.budget }
+}
+
 pub fn Auction.tick(edit self) {
-  claim @keeps_record_of(old self)
+  claim @keeps_record_of(old self) and @keeps_budgets_of(old self)
   claim if (old @lot).is_open() and not @lot.is_open() {
     @has_learned_since(old self)
   } else {
     @rivals == old @rivals and identical(@room, old @room)
   }
 
-  // The rival who wins pays the price that was on the clock, and nobody else pays anything.
+  // The rival who wins gets the crate for the price that was on the clock, and nobody else pays.
   claim @rivals.size == (old @rivals).size
   claim every seat in 0..@rivals.size {
     has_won = (old @lot).outcome is none and @lot.outcome == :won_by_rival(seat)
     paid = if has_won { (old @lot).price } else { 0 }
     @rivals[seat].spent == (old @rivals)[seat].spent + paid
       and @rivals[seat].shop.purse == (old @rivals)[seat].shop.purse - paid
+      and @rivals[seat].shop.stock
+        == (old @rivals)[seat].shop.stock + if has_won { [@lot.crate] } else { [] }
   }
 
   if not @lot.is_open() { return }
@@ -122,8 +134,9 @@ pub fn Auction.tick(edit self) {
 
 pub fn Auction.take_player_bid(edit self) {
   proved require @lot.outcome is none
-  claim @keeps_record_of(old self) and @has_learned_since(old self)
+  claim @keeps_record_of(old self) and @keeps_budgets_of(old self) and @has_learned_since(old self)
   claim @lot.outcome == :won_by_player and @lot.price == (old @lot).price
+  claim every seat, rival in old @rivals { @rivals[seat].shop == rival.shop }
 
   @lot.take_player_bid()
   @learn_from_sale()

@@ -20,14 +20,16 @@ pub type Lot {
   claim @reserve <= @price <= @opening
   // The clock never passes a price that a rival meant to bid at.
   claim @price == @opening or every plan in @plans { plan.limit <= @price }
-  // A rival wins only at a price that it meant to pay, and nobody meant to bid sooner.
+  // A rival wins only at a price that it meant to pay, and nobody meant to bid sooner. A tie goes
+  // to the nearer seat.
   claim if @outcome is some(:won_by_rival(seat)) {
     seat < @plans.size
       and @price <= @plans[seat].limit
-      and every plan in @plans { plan.limit <= @plans[seat].limit }
+      and (every plan in @plans { plan.limit <= @plans[seat].limit })
+      and every nearer in 0..seat { @plans[nearer].limit < @plans[seat].limit }
   }
   claim if @outcome == :withdrawn {
-    every plan in @plans { plan.limit < @reserve }
+    @price == @reserve and every plan in @plans { plan.limit < @reserve }
   }
 
 pub fn Lot.new(crate: Crate, take plans: List<Plan>) -> Lot {
@@ -39,6 +41,10 @@ pub fn Lot.new(crate: Crate, take plans: List<Plan>) -> Lot {
 }
 
 pub fn Lot.is_open(self) -> Bool { @outcome is none }
+
+pub spec fn Lot.cost_to(self, seat: Int) -> Int {
+  if @outcome is some(:won_by_rival(winner)) and winner == seat { @price } else { 0 }
+}
 
 // The seat of the rival who'd bid first. Of two with the same limit, it's the nearer one.
 pub fn Lot.keenest(self) -> Size? { @plans.find_max_by(plan => plan.limit) }
