@@ -51,3 +51,39 @@ pub fn App.bid(edit self, now: Duration) {
 fn App.remember_screen(edit self, now: Duration) {
   if now != @changed_at { (@before_change, @changed_at) = (@game, now) }
 }
+
+spec fn App.looks_like(self, other: App) -> Bool {
+  @game.looks_like(other.game)
+    and @before_change.looks_like(other.before_change)
+    and @changed_at == other.changed_at
+}
+
+// Take two games that differ only in the player's shop. After any key or beat they still do, so the
+// rivals have done exactly the same in both.
+pub fn no_input_reveals_the_shop(
+  take one: App,
+  take other: App,
+  input: Input,
+  now: Duration,
+) -> ProofOnly<Bool> {
+  proved require one.looks_like(other)
+  claim result
+
+  one.handle(input, now)
+  other.handle(input, now)
+  proof_only(one.looks_like(other))
+}
+
+// The same goes for a bid, whether both players can pay or neither can. If just one can, the room
+// sees that one win, and `App.bid` claims that it sees nothing of the other.
+pub fn no_bid_reveals_the_shop(take one: App, take other: App, now: Duration) -> ProofOnly<Bool> {
+  proved require one.looks_like(other)
+  proved require can_pay(one.on_screen(now)) == can_pay(other.on_screen(now))
+  claim result
+
+  one.bid(now)
+  other.bid(now)
+  proof_only(one.looks_like(other))
+}
+
+spec fn can_pay(game: Game) -> Bool { game.week.auction.lot.price <= game.week.shop.purse }

@@ -132,6 +132,11 @@ pub fn Auction.tick(edit self) {
   if not @lot.is_open() { @learn_from_sale() }
 }
 
+// Lets the price fall until a rival bids or the crate is withdrawn.
+pub fn Auction.run_clock(edit self) {
+  while @lot.is_open() { @tick() }
+}
+
 pub fn Auction.take_player_bid(edit self) {
   proved require @lot.outcome is none
   claim @keeps_record_of(old self) and @keeps_budgets_of(old self) and @has_learned_since(old self)

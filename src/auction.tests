@@ -10,10 +10,6 @@ fn auction_of(crates: [Crate]) -> Auction {
   Auction.new(:monday, crates, rivals, Room.new())
 }
 
-fn Auction.run_clock(edit self) {
-  while @lot.is_open() { @tick() }
-}
-
 test "the winning rival pays once, and takes the crate" {
   var auction = auction_of([cod, crab])
   auction.run_clock()

@@ -31,6 +31,11 @@ pub type Game {
   pub readonly was_refused: Bool = false,
 }
 
+// The two games differ only in what the room can't see: the player's shop, and any refused bid.
+pub spec fn Game.looks_like(self, other: Game) -> Bool {
+  @week.looks_like(other.week) and @scene == other.scene and @is_paused == other.is_paused
+}
+
 pub fn Game.new(seed: Int) -> Game { Game { week: Week.new(seed) } }
 
 // How long until the next beat, or none if the scene waits for the player.
@@ -79,7 +84,7 @@ pub fn Game.handle(edit self, input: Input) {
     (:briefing, :proceed) => @scene = :showing
     (:showing, :beat | :proceed) => @scene = :bidding
     (:bidding, :beat) => @tick()
-    (:showing | :bidding, :pass) => while @scene != :sold { @tick() }
+    (:showing | :bidding, :pass) => @sit_out()
     (:sold, :beat | :proceed) => @leave_lot()
     (:recap(lot), :previous | :next) => @scene = :recap(@neighbor(lot, input))
     (:reasons(lot), :previous | :next) => @scene = :reasons(@neighbor(lot, input))
@@ -100,6 +105,11 @@ fn Game.neighbor(self, lot: Size, input: Input) -> Size {
 fn Game.tick(edit self) {
   @week.tick()
   if not @week.auction.lot.is_open() { @scene = :sold }
+}
+
+fn Game.sit_out(edit self) {
+  @week.run_clock()
+  @scene = :sold
 }
 
 fn Game.leave_lot(edit self) {

@@ -2,7 +2,7 @@
 import random { Rng }
 import ./auction { Auction }
 import ./calendar { Day }
-import ./fish { Pounds }
+import ./fish { Crate, Pounds }
 import ./harbor { Weather }
 import ./persona { Persona }
 import ./rival { Rival }
@@ -16,6 +16,14 @@ pub type Week {
   pub readonly auction: Auction,
   // What the player's shop sold, once today's auction has closed.
   pub readonly takings: Takings? = none,
+}
+
+// The two weeks differ only in the player's shop and what it sold.
+pub spec fn Week.looks_like(self, other: Week) -> Bool {
+  @seed == other.seed
+    and @weather == other.weather
+    and identical(@auction, other.auction)
+    and (@takings is none) == (other.takings is none)
 }
 
 // Each of these has its own random numbers each day. If they shared them, the number of orders that
@@ -39,11 +47,21 @@ fn dawn(seed: Int, day: Day, take shop: Shop, take rivals: List<Rival>, take roo
   rng = dice(seed, day, :player)
   harbor.place_orders(edit rng, edit shop, day, landing.crates)
 
-  rng = dice(seed, day, :rivals)
-  for edit rival in rivals { rival.start_morning(edit rng, day, landing.crates) }
-
-  auction = Auction.new(day, landing.crates, rivals, room)
+  auction = open_auction(seed, day, landing.crates, rivals, room)
   Week { seed, weather: landing.weather, shop, auction }
+}
+
+// This is apart from `dawn` so that the player's shop is out of its reach.
+fn open_auction(
+  seed: Int,
+  day: Day,
+  crates: [Crate],
+  take rivals: List<Rival>,
+  take room: Room,
+) -> Auction {
+  var rng = dice(seed, day, :rivals)
+  for edit rival in rivals { rival.start_morning(edit rng, day, crates) }
+  Auction.new(day, crates, rivals, room)
 }
 
 pub fn Week.day(self) -> Day { @auction.day }
@@ -52,6 +70,12 @@ pub fn Week.tick(edit self) {
   claim @shop == old @shop
 
   @auction.tick()
+}
+
+pub fn Week.run_clock(edit self) {
+  claim @shop == old @shop
+
+  @auction.run_clock()
 }
 
 // Buys the lot at the price on the clock, and returns whether it did.
@@ -75,22 +99,6 @@ pub fn Week.bid(edit self) -> Bool {
 }
 
 pub fn Week.next_lot(edit self) { @auction.next_lot() }
-
-// Whatever two players have in their shops, the same auction goes on in the same way for both.
-pub fn rivals_cannot_see_the_shop(take one: Week, take other: Week) -> ProofOnly<Bool> {
-  require one.auction.lot.is_open()
-  proved require identical(one.auction, other.auction)
-  claim result
-
-  one.tick()
-  other.tick()
-  if not one.auction.lot.is_open() and not one.auction.is_over() {
-    one.next_lot()
-    other.next_lot()
-  }
-
-  proof_only(identical(one.auction, other.auction))
-}
 
 // Everyone takes their fish back to their shop and trades for the day.
 pub fn Week.close_morning(edit self) {

@@ -68,14 +68,9 @@ fn Week.play_blindly(edit self, wanted: Size) {
   }
 }
 
-test "rivals treat two players alike who bid alike, whatever their purses and orders" (
-  seed: Int,
-  wanted: [u8; 7],
-) {
-  var poor = Week.new(seed), rich = Week.new(seed)
-  poor.shop = Shop.new(3000)
-  rich.shop = Shop.new(900_000)
-  rich.shop.take_order(Order {
+fn rich_shop() -> Shop {
+  var shop = Shop.new(900_000)
+  shop.take_order(Order {
     restaurant: "The Palace",
     species: :turbot,
     kg: 500,
@@ -85,6 +80,16 @@ test "rivals treat two players alike who bid alike, whatever their purses and or
     due: :sunday,
   })
 
+  shop
+}
+
+test "rivals treat two players alike who bid alike, whatever their purses and orders" (
+  seed: Int,
+  wanted: [u8; 7],
+) {
+  var poor = Week.new(seed), rich = Week.new(seed)
+  poor.shop = Shop.new(3000)
+  rich.shop = rich_shop()
   for number in wanted {
     poor.play_blindly(number % 10)
     rich.play_blindly(number % 10)
@@ -92,6 +97,48 @@ test "rivals treat two players alike who bid alike, whatever their purses and or
     poor = poor.next_morning() else break
     rich = rich.next_morning() else break
   }
+}
+
+// A poor player bids at every price from this share of market value down, and is often refused. A
+// rich one makes only the bids that won. Returns how many bids won, and how many were refused.
+fn shadow_poor_player(seed: Int, purse: Pounds, percent: Size) -> (Int, Int) {
+  var poor = Week.new(seed), rich = Week.new(seed), wins = 0, refusals = 0
+  poor.shop = Shop.new(purse)
+  rich.shop = rich_shop()
+  loop {
+    expect poor.auction == rich.auction and poor.weather == rich.weather
+    lot = poor.auction.lot
+    if lot.is_open() {
+      is_bidding = lot.price <= percent_of(lot.crate.market_value(), percent)
+      if is_bidding and poor.bid() {
+        expect rich.bid()
+        wins += 1
+      } else {
+        if is_bidding { refusals += 1 }
+        poor.tick()
+        rich.tick()
+      }
+    } else if not poor.auction.is_over() {
+      poor.next_lot()
+      rich.next_lot()
+    } else if poor.takings is none {
+      poor.close_morning()
+      rich.close_morning()
+    } else {
+      poor = poor.next_morning() else return (wins, refusals)
+      rich = rich.next_morning() else panic("both weeks have seven mornings")
+    }
+  }
+}
+
+test "rivals can't tell a thin purse from a fat one, all week" (seed: Int, purse: u8, percent: u8) {
+  _ = shadow_poor_player(seed, purse, percent)
+}
+
+test "nor can they tell an empty purse, or one that keeps running dry" {
+  seed = each(0..5)
+  expect shadow_poor_player(seed, 0, 100) is (0, refusals) and refusals > 0
+  expect shadow_poor_player(seed, 60, 100) is (wins, refused) and wins > 0 and refused > 0
 }
 
 fn wins_in_twenty_weeks(percent: Size) -> Int {
