@@ -24,6 +24,7 @@ pub fn App.on_screen(self, now: Duration) -> read Game {
 
 pub fn App.handle(edit self, input: Input, now: Duration) {
   claim identical(@on_screen(now), (old self).on_screen(now))
+  claim (old @game).restarts_on(input) or @game.week.shop.purse >= (old @game).week.shop.purse
 
   @remember_screen(now)
   @game.handle(input)

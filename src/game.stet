@@ -1,5 +1,5 @@
 // Which scene of the week the player is in, and what each input does there. It also sets the pace.
-import ./week { Week }
+import ./week { Week, after_trading }
 
 const showing_time = 3s
 const sold_time = 2500ms
@@ -76,7 +76,24 @@ pub fn Game.note_refusal(edit self) {
   @was_refused = true
 }
 
+// Whether this input throws a finished week away, and starts another.
+pub spec fn Game.restarts_on(self, input: Input) -> Bool {
+  @scene == :week_over and input == :play_again
+}
+
 pub fn Game.handle(edit self, input: Input) {
+  spec before = old @week
+
+  // Only a bid takes money from the purse.
+  claim (old self).restarts_on(input) or @week.shop.purse >= before.shop.purse
+
+  // All else that touches the purse or the fish is a day's trade, as the morning closes.
+  claim if before.takings is none and @week.takings is some(takings) {
+    (@week.shop, takings) == after_trading(before.shop, before.day())
+  } else {
+    (old self).restarts_on(input) or @week.shop.holds_same_as(before.shop)
+  }
+
   if input == :pause { @is_paused = not @is_paused }
   if @is_paused { return }
   match (@scene, input) {

@@ -61,7 +61,7 @@ pub fn land(edit rng: Rng, day: Day) -> Landing {
 // Restaurants ask for what they've heard is in, so at least one of today's crates suits each new
 // order. A shop never has two orders for one species, or from one restaurant.
 pub fn place_orders(edit rng: Rng, edit shop: Shop, day: Day, crates: [Crate]) {
-  claim shop.purse == (old shop).purse and shop.stock == (old shop).stock
+  claim shop.holds_same_as(old shop)
 
   for _ in 0..min(new_orders_a_day, max_open_orders - shop.orders.size) {
     unordered = crates.filter(crate => shop.orders.all(order => order.species != crate.species))

@@ -27,7 +27,7 @@ pub fn Rival.budget_left(self) -> Pounds { @budget - @spent }
 
 pub fn Rival.start_morning(edit self, edit rng: Rng, day: Day, crates: [Crate]) {
   claim @spent == 0 and @near_misses == 0
-  claim @shop.purse == old @shop.purse and @shop.stock == old @shop.stock
+  claim @shop.holds_same_as(old @shop)
 
   @budget = min(harbor.vary(edit rng, day.scale(@who.budget), 70, 125), @shop.purse)
   @spent = 0

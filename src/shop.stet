@@ -106,6 +106,11 @@ pub fn Shop.new(purse: Pounds) -> Shop { Shop { opening_purse: purse, purse } }
 
 pub fn Shop.profit(self) -> Int { @purse - @opening_purse }
 
+// The same money and the same fish, whatever the orders.
+pub spec fn Shop.holds_same_as(self, other: Shop) -> Bool {
+  @purse == other.purse and @opening_purse == other.opening_purse and @stock == other.stock
+}
+
 pub fn Shop.take_order(edit self, take order: Order) {
   proved require every other in @orders { other.species != order.species }
 

@@ -8,6 +8,7 @@ import ./look { run }
 import ./pages
 import ./quay
 import ./recap
+import ./week { Week }
 
 const min_columns = 80
 const min_rows = 24
@@ -19,6 +20,10 @@ const banner = Style { color: :numbered(230), background: :numbered(24), bold: t
 
 // This runs again after every key or timer, so it changes the state only inside a handler.
 pub fn show(edit app: App) {
+  // Only Space bids. No other key does, and nor does a timer.
+  claim before App.bid(_, _) { last ui.is_pressed(:char(' ')) returned true }
+  claim never uses Week.bid except [App.bid]
+
   ui.with_size((columns, rows) => {
     // Nothing may be sold while the price is out of sight, so the game waits.
     if columns < min_columns or rows < min_rows {

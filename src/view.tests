@@ -88,6 +88,17 @@ test "a bid that comes after the hammer, or is typed ahead, buys nothing" {
   expect player.app.game.scene == :bidding and player.app.game.week.shop.profit() == 0
 }
 
+test "no key but Space spends anything" {
+  typed = List.filled_by(94, at => "{Char(u8(33 + at))}")
+  for key in typed + ["\r", "\t", "\x7f", "\x1b", "\x1b[A", "\x1b[B", "\x1b[C", "\x1b[D"] {
+    var player = in_the_hall(3)
+    player.press("\r")
+    shop = player.app.game.week.shop
+    player.press(key)
+    expect player.app.game.week.shop == shop
+  }
+}
+
 test "a bid beyond the purse is refused, and the clock runs on" {
   weeks = List.filled_by(50, seed => App.new(seed).game.week)
   seed = weeks.find_where(week => week.auction.lot.price > week.shop.purse + 1)

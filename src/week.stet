@@ -103,14 +103,28 @@ pub fn Week.next_lot(edit self) { @auction.next_lot() }
 // Everyone takes their fish back to their shop and trades for the day.
 pub fn Week.close_morning(edit self) {
   require @takings is none
+  claim @shop.purse >= (old @shop).purse
+  claim @takings is some(takings) and (@shop, takings) == after_trading(old @shop, @day())
 
   @auction.close()
   @takings = @shop.trade(@day())
 }
 
+// This is `Shop.trade` in a form that claims can call.
+pub fn after_trading(take shop: Shop, day: Day) -> (Shop, Takings) {
+  takings = shop.trade(day)
+  (shop, takings)
+}
+
 // Returns none after Sunday.
 pub fn Week.next_morning(self) -> Week? {
   require @takings is not none
+  claim (result is none) == (@day() == :sunday)
+  claim if result is some(tomorrow) {
+    tomorrow.shop.holds_same_as(@shop)
+      and Int(tomorrow.day()) == Int(@day()) + 1
+      and identical(tomorrow.auction.room, @auction.room)
+  }
 
   dawn(@seed, try @day().next(), @shop, @auction.rivals, @auction.room)
 }
