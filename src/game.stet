@@ -30,6 +30,14 @@ pub type Game {
   // Whether the player has tried to bid more than their purse for this lot.
   pub readonly was_refused: Bool = false,
 }
+  // The scene agrees with the week, so no lot is skipped, and each day is traded exactly once.
+  claim match @scene {
+    :welcome | :briefing | :showing | :bidding =>
+      @week.auction.lot.is_open() and @week.takings is none
+    :sold => not @week.auction.lot.is_open() and @week.takings is none
+    :recap(_) | :reasons(_) | :takings => @week.auction.is_over() and @week.takings is not none
+    :week_over => @week.day() == :sunday and @week.takings is not none
+  }
 
 // The two games differ only in what the room can't see: the player's shop, and any refused bid.
 pub spec fn Game.looks_like(self, other: Game) -> Bool {
@@ -120,16 +128,22 @@ fn Game.neighbor(self, lot: Size, input: Input) -> Size {
 }
 
 fn Game.tick(edit self) {
+  proved require @scene == :bidding
+
   @week.tick()
   if not @week.auction.lot.is_open() { @scene = :sold }
 }
 
 fn Game.sit_out(edit self) {
+  proved require @scene is :showing | :bidding
+
   @week.run_clock()
   @scene = :sold
 }
 
 fn Game.leave_lot(edit self) {
+  proved require @scene == :sold
+
   @was_refused = false
   if @week.auction.is_over() {
     @week.close_morning()
@@ -141,6 +155,8 @@ fn Game.leave_lot(edit self) {
 }
 
 fn Game.sleep(edit self) {
+  proved require @scene == :takings
+
   if @week.next_morning() is some(tomorrow) {
     (@week, @scene) = (tomorrow, :briefing)
   } else {

@@ -98,11 +98,16 @@ pub fn Week.bid(edit self) -> Bool {
   true
 }
 
-pub fn Week.next_lot(edit self) { @auction.next_lot() }
+pub fn Week.next_lot(edit self) {
+  proved require not @auction.lot.is_open(), not @auction.is_over()
+
+  @auction.next_lot()
+}
 
 // Everyone takes their fish back to their shop and trades for the day.
 pub fn Week.close_morning(edit self) {
   require @takings is none
+  proved require @takings is none, @auction.is_over()
   claim @shop.purse >= (old @shop).purse
   claim @takings is some(takings) and (@shop, takings) == after_trading(old @shop, @day())
 
@@ -119,6 +124,7 @@ pub fn after_trading(take shop: Shop, day: Day) -> (Shop, Takings) {
 // Returns none after Sunday.
 pub fn Week.next_morning(self) -> Week? {
   require @takings is not none
+  proved require @takings is not none
   claim (result is none) == (@day() == :sunday)
   claim if result is some(tomorrow) {
     tomorrow.shop.holds_same_as(@shop)
