@@ -5,6 +5,7 @@ import ./fish { Crate }
 import ./lot { Lot }
 import ./rival { Rival }
 import ./room { Buyer, Room, Sale }
+import ./shop { after_trading }
 
 pub type Auction {
   pub readonly day: Day,
@@ -76,6 +77,8 @@ pub fn Auction.is_over(self) -> Bool { not @lot.is_open() and @to_come.is_empty(
 pub fn Auction.lots(self) -> List<Lot> { @earlier + [@lot] }
 
 pub fn Auction.buyer(self, lot: Lot) -> Buyer? {
+  claim if lot.outcome is some(:won_by_rival(seat)) { result == :rival(@rivals[seat].who) }
+
   match try lot.outcome {
     :won_by_player => :player
     :won_by_rival(seat) => :rival(@rivals[seat].who)
@@ -102,9 +105,11 @@ spec fn Auction.has_learned_since(self, before: Auction) -> Bool {
     }
 }
 
+// The same rivals are in the same seats, with the same budgets.
 spec fn Auction.keeps_budgets_of(self, before: Auction) -> Bool {
-  @rivals.size == before.rivals.size
-    and every seat, rival in before.rivals { @rivals[seat].budget == rival.budget }
+  @rivals.size == before.rivals.size and every seat, rival in before.rivals {
+    @rivals[seat].who == rival.who and @rivals[seat].budget == rival.budget
+  }
 }
 
 pub fn Auction.tick(edit self) {
@@ -168,6 +173,8 @@ fn Auction.learn_from_sale(edit self) {
 pub fn Auction.close(edit self) {
   require @is_over()
   claim @keeps_record_of(old self) and @lot == old @lot
+  claim @room.has_slept_since(old @room) and @keeps_budgets_of(old self)
+  claim every seat, rival in old @rivals { @rivals[seat].shop == after_trading(rival.shop, @day).0 }
 
   for edit rival in @rivals { rival.trade(@day) }
   @room.sleep()

@@ -43,3 +43,12 @@ test "rivals with an order for cod run short only when the last of it comes up" 
 
   expect auction.lot.plans.all(plan => plan.has(:running_short))
 }
+
+test "overnight, the room credits the player with the market value of what they won" {
+  var auction = auction_of([Crate { ..cod, kg: 10 }, crab])
+  auction.take_player_bid()
+  auction.next_lot()
+  auction.run_clock()
+  auction.close()
+  expect auction.room.purse_guess == 140 - 126 + 70
+}

@@ -1,5 +1,6 @@
 // Which scene of the week the player is in, and what each input does there. It also sets the pace.
-import ./week { Week, after_trading }
+import ./shop { after_trading }
+import ./week { Week }
 
 const showing_time = 3s
 const sold_time = 2500ms

@@ -80,10 +80,16 @@ pub fn Room.observe(edit self, sale: Sale) {
   }
 }
 
+// The guess has risen by the value of the player's fish, and the prices are remembered.
+pub spec fn Room.has_slept_since(self, before: Room) -> Bool {
+  @purse_guess == before.purse_guess + before.player_haul
+    and @player_haul == 0
+    and identical(@going_percent, before.going_percent)
+}
+
 // Nobody sees the player's takings, so the room supposes that the fish sold at market value.
 pub fn Room.sleep(edit self) {
-  claim @purse_guess == old @purse_guess + old @player_haul and @player_haul == 0
-  claim identical(@going_percent, old @going_percent)
+  claim @has_slept_since(old self)
 
   @purse_guess += @player_haul
   @player_haul = 0

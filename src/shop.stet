@@ -121,6 +121,7 @@ pub fn Shop.buy(edit self, crate: Crate, price: Pounds) {
   proved require price <= @purse
   claim @purse == old @purse - price
   claim @stock == old @stock + [crate]
+  claim @orders == old @orders and @opening_purse == old @opening_purse
 
   @purse -= price
   @stock.push(crate)
@@ -200,6 +201,12 @@ pub fn Shop.trade(edit self, day: Day) -> Takings {
   @orders = carry_over(takings.deliveries, day)
   @purse += takings.pounds()
   takings
+}
+
+// This is `Shop.trade` in a form that claims can call.
+pub fn after_trading(take shop: Shop, day: Day) -> (Shop, Takings) {
+  takings = shop.trade(day)
+  (shop, takings)
 }
 
 // However the fish is counted, the two parts add up to the whole.

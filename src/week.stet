@@ -7,7 +7,7 @@ import ./harbor { Weather }
 import ./persona { Persona }
 import ./rival { Rival }
 import ./room { Buyer, Room }
-import ./shop { Shop, Takings }
+import ./shop { Shop, Takings, after_trading }
 
 pub type Week {
   pub readonly seed: Int,
@@ -108,17 +108,12 @@ pub fn Week.next_lot(edit self) {
 pub fn Week.close_morning(edit self) {
   require @takings is none
   proved require @takings is none, @auction.is_over()
+  claim @auction.room.has_slept_since((old @auction).room)
   claim @shop.purse >= (old @shop).purse
   claim @takings is some(takings) and (@shop, takings) == after_trading(old @shop, @day())
 
   @auction.close()
   @takings = @shop.trade(@day())
-}
-
-// This is `Shop.trade` in a form that claims can call.
-pub fn after_trading(take shop: Shop, day: Day) -> (Shop, Takings) {
-  takings = shop.trade(day)
-  (shop, takings)
 }
 
 // Returns none after Sunday.
