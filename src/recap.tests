@@ -1,4 +1,7 @@
-import ./tactics { decide }
+import ./calendar { Day }
+import ./fish { Crate }
+import ./tactics { Step, decide }
+import ./week { Week }
 
 const calm = Situation {
   worth: 100,
@@ -30,6 +33,10 @@ test tactic_for {
   Situation { ..calm, purse_guess: 9 }  => "but waited because you seemed broke"
   Situation { ..calm, worth: 2 }        => "but not for more than its worth"
   Situation { ..calm, budget_left: 30 } => "but had only £30 left to spend"
+  Situation { ..calm, budget_left: 1 }  => "but had only £1 left to spend"
+  Situation { ..calm, budget_left: 0 }  => "but had nothing left to spend"
+  Situation { ..calm, to_come_kg: 1 }   => "and jumped with only 1 kg to come"
+  Situation { ..calm, to_come_kg: 0 }   => "and jumped with none to come"
 }
 
 test "each step's caption quotes the facts behind it" {
@@ -46,4 +53,136 @@ test "each step's caption quotes the facts behind it" {
     "Orders might cost £55 of £200",
     "Had only £200 left to spend",
   ]
+}
+
+// The clock runs from £126 down to £17, and only the second seat has any money.
+fn lot_with_limit(limit: Size) -> Lot {
+  plans =
+    [0, limit].map(budget_left => decide(:tobias, Situation { ..calm, worth: 900, budget_left }))
+  Lot.new(Crate { species: :cod, kg: 10, freshness: :prime }, plans)
+}
+
+fn remark_on_players_win(limit: Size) -> Text {
+  var lot = lot_with_limit(limit)
+  lot.take_player_bid()
+  sale_runs(Week.new(1).auction, 0, lot)[3..].map(part => part.text).join("")
+}
+
+test remark_on_players_win {
+  16  => "You paid £126, and no rival would have bid"
+  17  => "You paid £126, and Tobias was ready at £17"
+  200 => "You paid £126, and Tobias was ready at £126"
+}
+
+fn intent_with(limit: Size, player_bids: Bool) -> Text {
+  var lot = lot_with_limit(limit)
+  if player_bids { lot.take_player_bid() }
+  while lot.is_open() { lot.tick() }
+  intent(lot, 1)
+}
+
+test intent_with {
+  16, false  => "sat out, with a limit of £16"
+  17, true   => "was ready at £17"
+  17, false  => "bought it at £17"
+  200, false => "paid £126, was ready at £200"
+}
+
+const names: List<Text> = ["Morag", "Tobias", "Inês", "Finn"]
+
+// That day's closed auction, in a week where the player bids at this share of market value.
+fn auction_on(day: Day, seed: Int, percent: Int) -> Auction {
+  var week = Week.new(seed)
+  loop {
+    lot = week.auction.lot
+    if lot.is_open() {
+      if lot.price * 100 > lot.crate.market_value() * percent or not week.bid() { week.tick() }
+    } else if not week.auction.is_over() {
+      week.next_lot()
+    } else {
+      week.close_morning()
+      if week.day() == day { return week.auction }
+      week = week.next_morning() else panic("the week has every day")
+    }
+  }
+}
+
+// What the smallest screen leaves between its header and its footer.
+const page_size = (80, 22)
+
+fn list_page(auction: Auction) -> tui.Frame {
+  var session = ui.Session.new(page_size)
+  session.render((edit provider) => with ui.View = edit provider { show_lots(auction, 0) })
+}
+
+fn reasons_page(auction: Auction, number: Size) -> tui.Frame {
+  var session = ui.Session.new(page_size)
+  session.render((edit provider) => with ui.View = edit provider { show_reasons(auction, number) })
+}
+
+test "each sale names its buyer, and gives the reason of the rival who'd have bid first" (
+  day: Day,
+  seed: Int,
+  percent: u8,
+) {
+  auction = auction_on(day, seed, percent)
+  rows = list_page(auction).text().lines().map(row => "{row.replace("│", "").trim()}")
+  for number, lot in auction.lots() {
+    highest = lot.plans.map(plan => plan.limit).max()
+    seat = lot.plans.find_where(plan => plan.limit == highest) else panic("there are four rivals")
+    sale = match lot.outcome {
+      some(:won_by_rival(_)) => "{names[seat]} paid £{lot.price}"
+      some(:won_by_player) => "You paid £{lot.price}"
+      else => "Nobody bid"
+    }
+
+    expect rows[1 + 2 * number].cut(',').0.ends_with(sale)
+    expect rows[2 + 2 * number] == "{names[seat]} {summary(lot.plans[seat])}."
+  }
+}
+
+// The rows of one rival's quarter of the page, with single spaces and no border.
+fn box_rows(page: Str, seat: Size) -> List<Text> {
+  rows = page.lines()
+  tops = List.filled_by(rows.size, at => at).filter(at => rows[at].starts_with("╭")) + [rows.size]
+  rows[tops[seat / 2]..tops[seat / 2 + 1]].filter_map(row => {
+    var cell = ""
+    for char in row.char_list()[40 * (seat % 2)..][..40] {
+      if not "╭╮╰╯─│".contains("{char}") { cell.push_char(char) }
+    }
+
+    if cell.is_blank() { none } else { cell.words().list().join(" ") }
+  })
+}
+
+fn step_row(step: Step, facts: Situation) -> Text {
+  "{caption(step.reason, facts)} {look.signed_pounds(step.to - step.from)}"
+}
+
+test "each rival's box has its own steps, with the main one picked out" (
+  day: Day,
+  seed: Int,
+  percent: u8,
+) {
+  auction = auction_on(day, seed, percent)
+  for number, lot in auction.lots() {
+    page = reasons_page(auction, number)
+    var main_rows = List<Text>()
+    for seat, plan in lot.plans {
+      facts = plan.facts
+      use = if facts.needed_kg == 0 {
+        "at the counter"
+      } else {
+        "with {facts.needed_kg} kg to find"
+      }
+
+      rows = box_rows(page.text(), seat)
+      expect rows[..2] == ["{names[seat]} {intent(lot, seat)}", "Worth {use} £{facts.worth}"]
+      expect rows[2..] == plan.steps.map(step => step_row(step, facts))
+      if plan.main_step() is some(step) { main_rows.push(step_row(step, facts)) }
+    }
+
+    picked_out = page.runs().flat_map(row => row.filter(part => part.style == look.notice))
+    expect picked_out.map(part => part.text.words().list().join(" ")).sorted() == main_rows.sorted()
+  }
 }
