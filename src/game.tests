@@ -18,6 +18,13 @@ test "each beat takes a pound off, and Enter doesn't" {
   expect lot.price == lot.opening - 2
 }
 
+test "the clock takes ten seconds to show every price" {
+  game = after([:beat])
+  lot = game.week.auction.lot
+  beat = game.beat_time() else panic("the clock is running")
+  expect 9999ms <= beat * (lot.opening - lot.reserve + 1) <= 10s
+}
+
 test "a pause stops the clock and the bidding" {
   var game = after([:beat, :pause, :beat, :pass])
   expect game.beat_time() is none and not game.bid()

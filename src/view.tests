@@ -1,4 +1,5 @@
 // These play the game through its real view, on a Session in place of a terminal.
+import ./pixels
 
 type Player { app: App, session: ui.Session, screen: Text = "" }
 
@@ -30,6 +31,7 @@ fn Player.number_after(self, text: Str) -> Int? {
 }
 
 const digits = ascii_set("0123456789")
+const not_digits = ascii_set_where(byte => not byte.is_digit())
 
 fn in_the_hall(seed: Int, size: (Int, Int) = (80, 24)) -> Player {
   var player = Player { app: App.new(seed), session: ui.Session.new(size) }
@@ -43,9 +45,20 @@ test "the hall shows the crate, the lots to come, the rivals and the purse" {
   crate = week.auction.lot.crate
   expect player.shows("{crate.species.title.upper_ascii()}, {crate.kg} kg")
   expect player.shows(crate.freshness.title) and player.shows("£{week.shop.purse}")
+  expect player.number_after("Market value £") == crate.market_value()
   expect week.auction.to_come.all(later => player.shows(look.crate_columns(later)))
   expect week.auction.rivals.all(rival => player.shows(rival.who.title))
   expect week.shop.orders.all(order => player.shows(order.restaurant))
+}
+
+test "the hall shows what each crate is worth to the player's shop" {
+  var player = in_the_hall(3)
+  while player.app.game.scene == :showing {
+    week = player.app.game.week
+    expect player.number_after("Worth £")
+      == week.shop.appraise(week.auction.lot.crate, :monday).pounds
+    player.press("s\r")
+  }
 }
 
 test "the clock starts by itself, and a lot that's left alone is sold and followed" {
@@ -77,6 +90,51 @@ test "Space buys at the price on the screen, even if the next tick is already du
   expect player.number_after("SOLD to you, £") == price
   expect player.number_after("Purse       £") == purse - price
   expect player.app.game.week.auction.rivals.all(rival => rival.spent == 0)
+}
+
+// Whether the screen has this price in large digits, at the size that an 80 by 24 terminal gives.
+fn Player.shows_large(self, price: Size) -> Bool {
+  var frame = tui.Frame.new((22, 5))
+  pixels.draw_number(edit frame, price, :red)
+  picture = frame.text()
+  rows = @screen.lines()
+  for top in 0..rows.size - 5 {
+    if List.filled_by(5, at => rows[top + at].contains(picture.lines()[at])).all(found => found) {
+      return true
+    }
+  }
+
+  false
+}
+
+test "the large digits always show the price that Space would pay" {
+  var player = in_the_hall(3)
+  player.press("\r")
+  while player.app.game.scene == :bidding {
+    price = player.app.game.week.auction.lot.price
+    expect player.number_after("SPACE buys at £") == price
+    expect player.shows_large(price) and not player.shows_large(price + 1)
+    player.beat()
+  }
+}
+
+test "the rivals' row shows what they've won and paid, and no other number" {
+  var player = in_the_hall(each(3..6))
+  while player.app.game.scene == :showing {
+    player.press("s")
+    auction = player.app.game.week.auction
+    rows = player.screen.lines()
+    top = rows.find_where(row => row.starts_with("╭") and row.contains("Morag"))
+      else panic("{player.screen}")
+    bottom = rows.find_where(row => row.contains("Your orders")) else panic("{player.screen}")
+    panels = rows[top..bottom].join(" ").replace("£", " ").replace("│", " ")
+    crates =
+      List.filled_by(4, seat => auction.lots().count(lot => lot.outcome == :won_by_rival(seat)))
+    expect panels.split_in(not_digits).filter_map(part => part.to_int())
+      == crates + auction.rivals.map(rival => Int(rival.spent))
+    expect player.number_after("They guess  £") == auction.room.purse_guess
+    player.press("\r")
+  }
 }
 
 test "a bid that comes after the hammer, or is typed ahead, buys nothing" {
@@ -113,7 +171,12 @@ test "a bid beyond the purse is refused, and the clock runs on" {
 test "the clock waits while the game is paused or the window is too small" {
   var player = in_the_hall(3)
   player.press("\r")
-  if each(true, false) { player.press("p") } else { player.session.resize((79, 24)) }
+  if each(true, false) {
+    player.press("p")
+  } else {
+    player.session.resize(each((79, 24), (80, 23)))
+  }
+
   player.draw()
   player.session.advance(1m)
   player.press(" ")
@@ -127,6 +190,12 @@ test "it takes a second Q to quit" {
   player.press("q")
   expect player.shows("PAUSED") and not player.session.has_quit()
   player.press("Q")
+  expect player.session.has_quit()
+}
+
+test "Q quits at once if the window is too small" {
+  var player = in_the_hall(3, (40, 10))
+  player.press("q")
   expect player.session.has_quit()
 }
 
@@ -201,7 +270,8 @@ test "the day's accounts show what was sold, paid and spoiled" {
 
 test "a whole week fits the screen, and ends with the standings" {
   set_time_limit(120s)
-  var player = in_the_hall(each(1, 2), each((80, 24), (120, 32))), mornings = 0
+  seed = each(1, 2)
+  var player = in_the_hall(seed, each((80, 24), (120, 32))), mornings = 0
   while player.app.game.scene != :week_over {
     game = player.app.game
     expect not player.screen.replace("Get ready…", "").contains("…")
@@ -221,6 +291,7 @@ test "a whole week fits the screen, and ends with the standings" {
     expect player.shows("D A W N") and not player.shows("…")
     player.press("\r")
     expect player.shows("Monday morning") and player.app.game.week.shop.profit() == 0
+    expect player.app.game.week.seed == seed + 1
   } else {
     player.press("q")
     expect player.session.has_quit()
@@ -265,4 +336,33 @@ test "nothing is cut off on the smallest screen, in any week" (seed: u32, percen
   expect player.number_after("leave with £") == week.shop.purse
   expect player.shows("You finish ahead") == (week.shop.purse > week.shop.opening_purse)
   expect player.shows("ahead of them all") == (player.shows("1. You") and week.shop.profit() > 0)
+}
+
+test "every day's accounts add up on the screen, and list just what spoiled" {
+  set_time_limit(120s)
+  var player = in_the_hall(3), delivered_kg = 0, spoiled_kg = 0
+  for _ in 0..7 {
+    purse = player.app.game.week.shop.purse
+    while player.app.game.scene != :takings {
+      if player.app.game.scene == :bidding { player.bid_at(80) } else { player.press("\r") }
+    }
+
+    // These are the rows of the left panel.
+    rows = player.screen.lines().filter_map(row => "{(try row.split_text("│").get(1)).trim()}")
+    total_at = rows.find_where(row => row.starts_with("Your purse")) else panic("{player.screen}")
+    amounts =
+      rows[..=total_at].filter_map(row => (try row.words().last()).replace("£", "").to_int())
+    gain = player.app.game.week.shop.purse - purse
+    expect amounts.last() == gain and amounts[..amounts.size - 1].sum() == gain
+
+    takings = player.app.game.week.takings else panic("the morning has closed")
+    spoiled = takings.spoiled.map(crate => "{crate.kg} kg tired {crate.species.name}").join(", ")
+    expect rows.join(" ")
+      .contains("Spoiled overnight {if spoiled.is_empty() { "Nothing" } else { spoiled }} ")
+    delivered_kg += takings.deliveries.sum(delivery => delivery.kg)
+    spoiled_kg += takings.spoiled.sum(crate => crate.kg)
+    player.press("\r")
+  }
+
+  expect delivered_kg > 0 and spoiled_kg > 0
 }

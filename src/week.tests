@@ -34,6 +34,11 @@ test "a bid that the purse can't cover is refused until the price comes down" {
   expect not week.bid()
 }
 
+test "the player wins a tie in the standings" {
+  standings = Week.new(3).standings()
+  expect standings.all(standing => standing.profit == 0) and standings[0].buyer == :player
+}
+
 test "a seed always gives the same week" {
   expect play_week(7, 70).standings() == play_week(7, 70).standings()
   expect play_week(7, 70).standings() != play_week(8, 70).standings()
