@@ -22,6 +22,7 @@
 - A rival bids at the end of a price's time on the screen, so the player wins a tie. Between rivals,
   the higher limit wins, and then the seat further left.
 - A bid above the purse is refused. The clock runs on, and the room doesn't notice.
+- Space goes by what's on the screen, so it overrides an S or a P that hasn't been drawn yet.
 - The game waits while the terminal is too small to show the hall.
 - Every shop gets up to two new orders a morning, and has at most three. They're due that day or the
   next, and at least one of that morning's crates suits each. A missed order only loses what's unpaid.

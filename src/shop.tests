@@ -56,7 +56,7 @@ test "fish that the week has no days left for is worth nothing" {
 }
 
 type SmallCrate = Crate where it.kg <= 40
-type SmallOrder = Order where 1 <= it.kg <= 40 and 18 <= it.pounds_per_kg <= 40 and it.bonus <= 50
+type SmallOrder = Order where 1 <= it.kg <= 40 and 1 <= it.pounds_per_kg <= 40 and it.bonus <= 50
 
 test "an appraisal is what buying the crate really adds" (
   stock: List<SmallCrate>,
