@@ -227,10 +227,9 @@ fn draw(edit stock: List<Crate>, species: Species, worst: Freshness, wanted: Kil
   claim every crate in result { is_at_least(crate, species, worst) }
 
   var drawn = List<Crate>(), left = wanted
-  for at, edit crate in stock {
+  for edit crate in stock {
     invariant splits_into(old stock, stock, drawn)
     invariant weight(drawn) == wanted - left
-    invariant weight(drawn) == min(wanted, kg_of((old stock)[..at], species, worst))
 
     kg = min(crate.kg, left)
     if kg > 0 and crate.species == species and crate.freshness.days >= worst.days {

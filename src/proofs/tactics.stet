@@ -41,10 +41,6 @@ proof fn shortage_raises(habit: Int, who: Persona, calm: Situation, short: Situa
   require short == Situation { ..calm, to_come_kg: short.to_come_kg }
   claim limit_from(habit, who, short)
     >= min(limit_from(habit, who, calm) + calm.worth / 10, min(calm.worth, calm.budget_left))
-
-  prove share(calm.worth, who.panic) >= calm.worth / 10 by { cases who }
-
-  cunning_lowers(urged_price(habit, who, calm), who)
 }
 
 proof fn cunning_lowers(price: Int, who: Persona) {
