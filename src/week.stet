@@ -35,8 +35,14 @@ fn dice(seed: Int, day: Day, chance: Chance) -> Rng {
 }
 
 pub fn Week.new(seed: Int) -> Week {
+  // To the room, the week starts just as it would if the player had nothing.
+  claim if first_dawn(seed, Shop.new(0)) returns penniless { result.looks_like(penniless) }
+
   var rng = dice(seed, :monday, :opening_purse)
-  shop = Shop.new(rng.between(120, 170))
+  first_dawn(seed, Shop.new(rng.between(120, 170)))
+}
+
+fn first_dawn(seed: Int, take shop: Shop) -> Week {
   dawn(seed, :monday, shop, Persona.all.map(who => Rival.new(who)), Room.new())
 }
 

@@ -140,7 +140,11 @@ test "rivals can't tell a thin purse from a fat one, all week" (seed: Int, purse
   _ = shadow_poor_player(seed, purse, percent)
 }
 
-test "nor can they tell an empty purse, or one that keeps running dry" {
+test "the week opens in the same way for a player who has nothing" (seed: Int) {
+  expect first_dawn(seed, Shop.new(0)).auction == Week.new(seed).auction
+}
+
+test "rivals can't tell an empty purse, or one that keeps running dry" {
   seed = each(0..5)
   expect shadow_poor_player(seed, 0, 100) is (0, refusals) and refusals > 0
   expect shadow_poor_player(seed, 60, 100) is (wins, refused) and wins > 0 and refused > 0
