@@ -9,6 +9,7 @@
 ## Rules that must always hold
 1. The first bid wins the crate, at the price that's on the screen at that moment.
 2. Nobody overspends: a rival stays within the morning's budget, and I stay within my purse.
+   Only a bid of mine takes money from it.
 3. Rivals can't peek. They know their own needs and what the whole room has seen, and never my
    purse or my orders.
 4. The recap tells the truth: the reasons that it gives are the ones that set each rival's price.

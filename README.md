@@ -34,17 +34,35 @@ make of it. If it's low they wait you out, even if they're wrong.
   nothing. The clock drops a pound at a time, never passes a rival's limit, and stops for good at a
   sale. A rival who wins had the highest limit, and pays the clock's price. That the terminal really
   showed that price is only tested.
-- **Nobody overspends.** A rival never spends more than its budget, or has a budget that its purse
-  can't cover. You never pay more than your purse.
-- **No peeking during a sale.** Whatever is in your shop, the clock's next tick and the rivals' plans
-  for the next lot are the same. That this holds across whole weeks is only tested.
-- **The reasons are true.** A rival's steps add up exactly to its limit, and each step's reason fits
-  the facts that the rival had, and the way that the price moved. Gathering those facts, choosing the
-  main reason and wording it are only tested.
-- **No fish goes missing.** After a day's trade, every kilo is delivered, sold, spoiled or on ice,
-  and the purse has grown by that day's takings. Who gets which fish, and at what price, is only
-  tested.
+- **Nobody overspends.** The lots that a rival wins never cost more than its morning's budget, and
+  its purse always covers what's left of that. You never pay more than your purse.
+- **Only a bid takes your money,** and only Space bids. No other key or beat of the clock touches
+  your purse or your fish, apart from the day's trade, which never lowers the purse, and starting a
+  new week from the last screen.
+- **No peeking.** Take two games that differ only in your purse, fish and orders. After any key or
+  beat, the rivals have done just the same in both, through winning bids, the close of each morning
+  and the next dawn. The games part only if you win a crate in one that you can't pay for in the
+  other. The room never notices a refused bid, and a week opens as it would if you had nothing.
+- **Rivals change tactics.** They plan afresh for every lot, and every sale feeds the going price and
+  the guess at your purse. Being short for an order raises a rival's limit by at least a tenth of the
+  crate's worth, as far as that worth and its budget allow. Your seeming broke lowers it by at least a
+  tenth, unless the rival is short or money was already holding it back. Tenths are rounded down.
+- **The reasons are true.** The recap is given the very plans that the rivals bid by. A plan's steps
+  lead from the crate's worth to the limit, and each reason is given only when its rule applies. The
+  facts behind them are the rival's real orders, fish, budget and near misses, the real lots to come,
+  and the room's real going price and guess. The main reason is money if that held the rival back, and
+  otherwise the largest step apart from its usual margin. That a crate's "worth" is what it would
+  really earn is only tested, and so are the recap's words and layout.
+- **No fish goes missing, and all that's sold is paid for.** After a day's trade, every kilo of each
+  species and age is delivered, sold, spoiled or on ice. Only fish on its last day spoils, and the
+  rest ages by one day. A restaurant gets all that it wants or all that suits it, never gets the wrong
+  or too old fish, and pays the agreed price, with the bonus only for a full order. The counter sells
+  all that it has customers for, at market value. That restaurants get the oldest fish that suits
+  them, and the counter the freshest, is only tested.
 
-Also only tested: that rivals do jump earlier when short and wait when you seem broke, the balance
-of the game, the keys and the screens. Overflow, indexes and the order of a morning's steps are
-checked at run time.
+Also only tested: what the harbor lands and orders, that open orders and the rivals' shops carry over
+to the next dawn, the pace and balance of the game, what the other keys do, and the screens, including
+that the rivals' row shows no budgets.
+
+The proofs are about a game that keeps running. Overflow and indexes are checked at run time, and it's
+only tested that play never trips those checks.

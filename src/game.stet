@@ -31,7 +31,7 @@ pub type Game {
   // Whether the player has tried to bid more than their purse for this lot.
   pub readonly was_refused: Bool = false,
 }
-  // The scene agrees with the week, so no lot is skipped, and each day is traded exactly once.
+  // The scene agrees with the week, which keeps a morning's steps in order.
   claim match @scene {
     :welcome | :briefing | :showing | :bidding =>
       @week.auction.lot.is_open() and @week.takings is none
