@@ -141,6 +141,21 @@ test "each sale names its buyer, and gives the reason of the rival who'd have bi
   }
 }
 
+// What the list says of a lot, in a week where the player never bids.
+fn account_of(seed: Int, day: Day, number: Size) -> Text {
+  page = list_page(auction_on(day, seed, 0)).text()
+  rows = page.lines().map(row => "{row.replace("│", "").trim()}")
+  "{rows[2 * number - 1].split_text("  ").last() else ""}. {rows[2 * number]}"
+}
+
+// The first two rivals never bid, and the others paid the opening price.
+test account_of {
+  1, :sunday, 5     => "Nobody bid. Tobias wanted it for the counter, but it was worth only £3."
+  3, :wednesday, 10 => "Nobody bid. Tobias wanted it for the counter, but the usual margin ruled it out."
+  29, :monday, 2    => "Morag paid £59. Morag needed 9 kg for an order, and it was worth a full £96."
+  34, :saturday, 3  => "Tobias paid £234. Tobias needed 12 kg for an order, and jumped after 2 near misses."
+}
+
 // The rows of one rival's quarter of the page, with single spaces and no border.
 fn box_rows(page: Str, seat: Size) -> List<Text> {
   rows = page.lines()
