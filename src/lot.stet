@@ -1,7 +1,7 @@
 // One crate on the clock. The price falls a pound at a time until someone bids or it reaches the
 // reserve. A finished lot is also the record that the recap reads.
 import ./fish { Crate, Pounds, percent_of }
-import ./tactics { Plan }
+import ./tactics { Plan, Step }
 
 const opening_percent = 180
 const reserve_percent = 25
@@ -48,6 +48,18 @@ pub spec fn Lot.cost_to(self, seat: Int) -> Int {
 
 // The seat of the rival who'd bid first. Of two with the same limit, it's the nearer one.
 pub fn Lot.keenest(self) -> Size? { @plans.find_max_by(plan => plan.limit) }
+
+// The step that best explains when this rival would bid, or none if no step does.
+pub fn Lot.deciding_step(self, seat: Size) -> Step? {
+  spec plan = @plans[seat]
+
+  // A limit beyond either end of the clock is explained by what put it there.
+  claim if plan.limit < @reserve { plan.is_settled_by(result, @reserve) }
+  claim if plan.limit >= @opening { plan.is_settled_by(result, @opening) }
+  claim if @reserve <= plan.limit < @opening { result == plan.main_step() }
+
+  @plans[seat].main_step()
+}
 
 // Whether someone else took the crate when this rival was close to bidding.
 pub fn Lot.was_near_miss(self, seat: Size) -> Bool {

@@ -5,7 +5,7 @@ import extra/tui { Run, Style }
 import ./auction { Auction }
 import ./look { line, run }
 import ./lot { Lot }
-import ./tactics { Plan, Reason, Situation }
+import ./tactics { Reason, Situation }
 
 // Every lot, with the main reason behind the keenest rival's price.
 pub fn show_lots(auction: Auction, selected: Size) {
@@ -14,7 +14,7 @@ pub fn show_lots(auction: Auction, selected: Size) {
       marker = run(if number == selected { " ▶ " } else { "   " }, look.notice)
       line([marker] + sale_runs(auction, number, lot))
       if lot.keenest() is some(seat) {
-        why = "      {auction.rivals[seat].who.title} {summary(lot.plans[seat])}."
+        why = "      {auction.rivals[seat].who.title} {summary(lot, seat)}."
         ui.label(why, style: Style { dim: number != selected })
       }
     }
@@ -47,8 +47,8 @@ fn sale_runs(auction: Auction, number: Size, lot: Lot) -> List<Run> {
 }
 
 // What the rival wanted the crate for, and then what moved its price the most.
-fn summary(plan: Plan) -> Text {
-  facts = plan.facts
+fn summary(lot: Lot, seat: Size) -> Text {
+  facts = lot.plans[seat].facts
   if facts.worth == 0 { return "had no use for it" }
   motive = if facts.needed_kg > 0 {
     "needed {facts.needed_kg} kg for an order"
@@ -56,7 +56,7 @@ fn summary(plan: Plan) -> Text {
     "wanted it for the counter"
   }
 
-  "{motive}, {tactic(plan.main_step()?.reason else Reason.margin, facts)}"
+  "{motive}, {tactic(lot.deciding_step(seat)?.reason else Reason.margin, facts)}"
 }
 
 fn tactic(reason: Reason, facts: Situation) -> Text {
@@ -95,7 +95,7 @@ pub fn show_reasons(auction: Auction, number: Size) {
         who = auction.rivals[seat].who
         style = Style { color: look.color_of(who), bold: lot.outcome == :won_by_rival(seat) }
         ui.panel("{who.title} {intent(lot, seat)}", width: :fill, border_style: style, () => {
-          sums(lot.plans[seat])
+          sums(lot, seat)
         })
       },
     )
@@ -117,13 +117,14 @@ fn intent(lot: Lot, seat: Size) -> Text {
   }
 }
 
-fn sums(plan: Plan) {
+fn sums(lot: Lot, seat: Size) {
+  plan = lot.plans[seat]
   facts = plan.facts
   use = if facts.needed_kg > 0 { "with {facts.needed_kg} kg to find" } else { "at the counter" }
   entry("Worth {use}", "£{facts.worth}", look.plain)
-  main_step = plan.main_step()
+  deciding_step = lot.deciding_step(seat)
   for step in plan.steps {
-    style = if main_step == step { look.notice } else { look.plain }
+    style = if deciding_step == step { look.notice } else { look.plain }
     entry(caption(step.reason, facts), look.signed_pounds(step.change()), style)
   }
 }

@@ -12,7 +12,10 @@ const calm = Situation {
   purse_guess: 140,
 }
 
-fn summary_for(facts: Situation) -> Text { summary(decide(:morag, facts)) }
+// The clock runs from £113 down to £15.
+fn summary_for(facts: Situation) -> Text {
+  summary(Lot.new(Crate { species: :cod, kg: 9, freshness: :prime }, [decide(:morag, facts)]), 0)
+}
 
 fn tactic_for(facts: Situation) -> Text {
   summary_for(facts).trim_prefix("needed 10 kg for an order, ")
@@ -137,7 +140,7 @@ test "each sale names its buyer, and gives the reason of the rival who'd have bi
     }
 
     expect rows[1 + 2 * number].cut(',').0.ends_with(sale)
-    expect rows[2 + 2 * number] == "{names[seat]} {summary(lot.plans[seat])}."
+    expect rows[2 + 2 * number] == "{names[seat]} {summary(lot, seat)}."
   }
 }
 
@@ -194,7 +197,7 @@ test "each rival's box has its own steps, with the main one picked out" (
       rows = box_rows(page.text(), seat)
       expect rows[..2] == ["{names[seat]} {intent(lot, seat)}", "Worth {use} £{facts.worth}"]
       expect rows[2..] == plan.steps.map(step => step_row(step, facts))
-      if plan.main_step() is some(step) { main_rows.push(step_row(step, facts)) }
+      if lot.deciding_step(seat) is some(step) { main_rows.push(step_row(step, facts)) }
     }
 
     picked_out = page.runs().flat_map(row => row.filter(part => part.style == look.notice))

@@ -222,3 +222,15 @@ pub fn Plan.main_step(self) -> Step? {
   moves = @steps.filter(step => step.reason != :margin)
   moves.max_by(step => (step.change().abs(), step.reason == :not_worth_more))
 }
+
+// This step made the difference between bidding at this price and not, and no later one undid it.
+// With no step, the crate's worth had already settled the matter.
+pub spec fn Plan.is_settled_by(self, cause: Step?, price: Pounds) -> Bool {
+  bids = @limit >= price
+  match cause {
+    some(step) => (step.from >= price) != bids and any at in 0..@steps.size {
+      @steps[at] == step and every later in at..@steps.size { (@steps[later].to >= price) == bids }
+    }
+    none => (@facts.worth >= price) == bids and every step in @steps { (step.to >= price) == bids }
+  }
+}
