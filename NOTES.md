@@ -33,6 +33,8 @@
 - A rival who's running short doesn't wait out a broke player.
 - The recap's main reason is a lack of money if that held the rival back, and otherwise the largest
   step apart from the usual margin. It's never a rise that the crate's worth took back in full.
+  But for a rival who sat out, or would take the opening price, it's the step that last put its limit
+  beyond that end of the clock, or the crate's worth if the limit was there all along.
 - The room's guess starts at £140, falls by what the player pays and rises overnight by the market
   value of what they won. If they pay more than the guess, it supposes that they have as much again.
   The player seems broke when the guess is under three quarters of a crate's going price.

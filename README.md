@@ -51,8 +51,9 @@ make of it. If it's low they wait you out, even if they're wrong.
   lead from the crate's worth to the limit, and each reason is given only when its rule applies. The
   facts behind them are the rival's real orders, fish, budget and near misses, the real lots to come,
   and the room's real going price and guess. The main reason is money if that held the rival back, and
-  otherwise the largest step apart from its usual margin. That a crate's "worth" is what it would
-  really earn is only tested, and so are the recap's words and layout.
+  otherwise the largest step apart from its usual margin. For a rival who sat out, or would take the
+  opening price, it's whatever tipped that choice. That a crate's "worth" is what it would really
+  earn is only tested, and so are the recap's words and layout.
 - **No fish goes missing, and all that's sold is paid for.** After a day's trade, every kilo of each
   species and age is delivered, sold, spoiled or on ice. Only fish on its last day spoils, and the
   rest ages by one day. A restaurant gets all that it wants or all that suits it, never gets the wrong

@@ -51,14 +51,15 @@ pub fn Lot.keenest(self) -> Size? { @plans.find_max_by(plan => plan.limit) }
 
 // The step that best explains when this rival would bid, or none if no step does.
 pub fn Lot.deciding_step(self, seat: Size) -> Step? {
-  spec plan = @plans[seat]
-
   // A limit beyond either end of the clock is explained by what put it there.
-  claim if plan.limit < @reserve { plan.is_settled_by(result, @reserve) }
-  claim if plan.limit >= @opening { plan.is_settled_by(result, @opening) }
-  claim if @reserve <= plan.limit < @opening { result == plan.main_step() }
+  claim if @plans[seat].limit < @reserve { @plans[seat].is_settled_by(result, @reserve) }
+  claim if @plans[seat].limit >= @opening { @plans[seat].is_settled_by(result, @opening) }
+  claim if @reserve <= @plans[seat].limit < @opening { result == @plans[seat].main_step() }
 
-  @plans[seat].main_step()
+  plan = @plans[seat]
+  if plan.limit < @reserve { return plan.last_step_across(@reserve) }
+  if plan.limit >= @opening { return plan.last_step_across(@opening) }
+  plan.main_step()
 }
 
 // Whether someone else took the crate when this rival was close to bidding.

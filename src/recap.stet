@@ -46,9 +46,10 @@ fn sale_runs(auction: Auction, number: Size, lot: Lot) -> List<Run> {
   runs
 }
 
-// What the rival wanted the crate for, and then what moved its price the most.
+// What the rival wanted the crate for, and then what decided when it would bid.
 fn summary(lot: Lot, seat: Size) -> Text {
-  facts = lot.plans[seat].facts
+  plan = lot.plans[seat]
+  facts = plan.facts
   if facts.worth == 0 { return "had no use for it" }
   motive = if facts.needed_kg > 0 {
     "needed {facts.needed_kg} kg for an order"
@@ -56,12 +57,19 @@ fn summary(lot: Lot, seat: Size) -> Text {
     "wanted it for the counter"
   }
 
-  "{motive}, {tactic(lot.deciding_step(seat)?.reason else Reason.margin, facts)}"
+  why = match lot.deciding_step(seat) {
+    some(step) => tactic(step.reason, facts)
+    none if plan.limit < lot.reserve => "but it was worth only £{facts.worth}"
+    none if plan.limit >= lot.opening => "and it was worth a full £{facts.worth}"
+    none => "and kept the usual margin"
+  }
+
+  "{motive}, {why}"
 }
 
 fn tactic(reason: Reason, facts: Situation) -> Text {
   match reason {
-    :margin => "and kept the usual margin"
+    :margin => "but the usual margin ruled it out"
     :room_pays_more => "and the going price was £{facts.going_price}"
     :room_pays_less => "but the going price was only £{facts.going_price}"
     :running_short => "and jumped with {to_come(facts)} to come"

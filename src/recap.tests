@@ -159,6 +159,22 @@ test account_of {
   34, :saturday, 3  => "Tobias paid £234. Tobias needed 12 kg for an order, and jumped after 2 near misses."
 }
 
+// The clock runs from £126 down to £17. At these worths, Morag's margin is her only step.
+fn reason_at(worth: Size, going_price: Size) -> Text {
+  plan = decide(:morag, Situation { ..calm, worth, going_price })
+  lot = Lot.new(Crate { species: :cod, kg: 10, freshness: :prime }, [plan])
+  summary(lot, 0).trim_prefix("needed 10 kg for an order, ")
+}
+
+test reason_at {
+  16, 12   => "but it was worth only £16"
+  17, 13   => "but the usual margin ruled it out"
+  22, 16   => "but the usual margin ruled it out"
+  23, 17   => "and kept the usual margin"
+  173, 125 => "and kept the usual margin"
+  174, 126 => "and it was worth a full £174"
+}
+
 // The rows of one rival's quarter of the page, with single spaces and no border.
 fn box_rows(page: Str, seat: Size) -> List<Text> {
   rows = page.lines()

@@ -234,3 +234,17 @@ pub spec fn Plan.is_settled_by(self, cause: Step?, price: Pounds) -> Bool {
     none => (@facts.worth >= price) == bids and every step in @steps { (step.to >= price) == bids }
   }
 }
+
+// The last step that changed whether the rival would bid at this price.
+pub fn Plan.last_step_across(self, price: Pounds) -> Step? {
+  claim @is_settled_by(result, price)
+
+  bids = @limit >= price
+  for at in reverse 0..@steps.size {
+    invariant every later in at..@steps.size { (@steps[later].to >= price) == bids }
+
+    if (@steps[at].from >= price) != bids { return @steps[at] }
+  }
+
+  none
+}
