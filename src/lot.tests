@@ -52,3 +52,7 @@ test "a near miss is within a fifth of the price that someone else paid" {
   expect near_misses([100, 100, 80, 79]) == [false, true, true, false]
   expect near_misses([16]) == [false]
 }
+
+test "a rival who'd have let the crate be withdrawn didn't just miss it" {
+  expect near_misses([18, 17, 16]) == [false, true, false]
+}
