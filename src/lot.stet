@@ -66,6 +66,9 @@ pub fn Lot.deciding_step(self, seat: Size) -> Step? {
 pub fn Lot.was_near_miss(self, seat: Size) -> Bool {
   claim result == @was_narrowly_lost_by(seat)
 
+  // Nobody misses a crate that they'd have left on the clock until it was withdrawn.
+  claim if @plans[seat].limit < @reserve { not result }
+
   if @outcome is none or @outcome == :withdrawn or @outcome == :won_by_rival(seat) { return false }
   @plans[seat].limit * 5 >= @price * 4
 }
