@@ -30,6 +30,7 @@
 - Restaurants get the oldest fish that they accept, and the counter sells the freshest.
 - Rivals' shops follow the same rules as the player's. Each morning's budget is drawn from the rival's
   purse, and a rival never bids more than a crate is worth to it.
+- A near miss is losing a crate with a limit within a fifth of its price. A rival who sat out has none.
 - A rival who's running short doesn't wait out a broke player.
 - The recap's main reason is a lack of money if that held the rival back, and otherwise the largest
   step apart from the usual margin. It's never a rise that the crate's worth took back in full.

@@ -67,16 +67,20 @@ pub fn Lot.was_near_miss(self, seat: Size) -> Bool {
   claim result == @was_narrowly_lost_by(seat)
 
   // Nobody misses a crate that they'd have left on the clock until it was withdrawn.
-  claim if @plans[seat].limit < @reserve { not result }
+  claim if result { @plans[seat].limit >= @reserve }
 
   if @outcome is none or @outcome == :withdrawn or @outcome == :won_by_rival(seat) { return false }
-  @plans[seat].limit * 5 >= @price * 4
+  limit = @plans[seat].limit
+  limit >= @reserve and limit * 5 >= @price * 4
 }
 
 pub spec fn Lot.was_narrowly_lost_by(self, seat: Int) -> Bool {
   has_lost =
     @outcome == :won_by_player or (@outcome is some(:won_by_rival(winner)) and winner != seat)
-  has_lost and @plans.get(seat) is some(plan) and 5 * (@price - plan.limit) <= @price
+  has_lost
+    and @plans.get(seat) is some(plan)
+    and plan.limit >= @reserve
+    and 5 * (@price - plan.limit) <= @price
 }
 
 // Ends the current price's time on the screen. A rival who wants the crate at this price gets it,
