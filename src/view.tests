@@ -366,3 +366,11 @@ test "every day's accounts add up on the screen, and list just what spoiled" {
 
   expect delivered_kg > 0 and spoiled_kg > 0
 }
+
+test "the week after the highest seed can be played again too" {
+  var player = in_the_hall(u32.max_value())
+  player.press("s\r".repeat(120))
+  player.press("n")
+  player.press("s\r".repeat(120))
+  expect player.number_after("use --seed ") == 0
+}
