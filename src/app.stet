@@ -4,6 +4,7 @@
 // between. A bid would then meet a price that was never shown, or lose to a rival who was later.
 // Events that are drawn together have the same time, so that's how they're recognized.
 import ./game { Game, Input }
+import ./week { Seed }
 
 pub type App {
   pub readonly game: Game,
@@ -12,7 +13,7 @@ pub type App {
   changed_at: Duration = 0s,
 }
 
-pub fn App.new(seed: Int) -> App {
+pub fn App.new(seed: Seed) -> App {
   game = Game.new(seed)
   App { game, before_change: game }
 }

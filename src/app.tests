@@ -2,7 +2,7 @@
 data Step { input: Input?, is_drawn_first: Bool }
 
 test "no mashing of keys breaks a morning, or pays a price that wasn't drawn" (
-  seed: u32,
+  seed: Seed,
   steps: List<Step>,
 ) {
   var app = App.new(seed), now = 1s

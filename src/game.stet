@@ -1,6 +1,6 @@
 // Which scene of the week the player is in, and what each input does there. It also sets the pace.
 import ./shop { after_trading }
-import ./week { Week }
+import ./week { Seed, Week }
 
 const showing_time = 3s
 const sold_time = 2500ms
@@ -45,7 +45,7 @@ pub spec fn Game.looks_like(self, other: Game) -> Bool {
   @week.looks_like(other.week) and @scene == other.scene and @is_paused == other.is_paused
 }
 
-pub fn Game.new(seed: Int) -> Game { Game { week: Week.new(seed) } }
+pub fn Game.new(seed: Seed) -> Game { Game { week: Week.new(seed) } }
 
 // How long until the next beat, or none if the scene waits for the player.
 pub fn Game.beat_time(self) -> Duration? {

@@ -8,10 +8,11 @@ import terminal
 import extra/term_ui as ui
 import ./app { App }
 import ./view
+import ./week { Seed }
 
 // Buy fish for your shop as the price ticks down.
 data Options {
-  seed: u32?,  // play the week that has this number
+  seed: Seed?,  // play the week that has this number
 }
 
 Options is cli.Cli
@@ -39,7 +40,7 @@ fn run_on_screen(edit app: App) -> ui.Ending {
 
 fn main() -> u8 {
   options = cli.read<Options>("dawn_auction") catch e { return cli.report(e) }
-  var app = App.new(if options.seed is some(seed) { Int(seed) } else { Random.below(random_weeks) })
+  var app = App.new(options.seed else Random.below(random_weeks))
   ending = run_on_screen(edit app) catch e {
     return io.report(1, "dawn_auction: can't use the terminal: {e}")
   }

@@ -1,7 +1,7 @@
 import ./calendar { Day }
 import ./fish { Crate }
 import ./tactics { Step, decide }
-import ./week { Week }
+import ./week { Seed, Week }
 
 const calm = Situation {
   worth: 100,
@@ -94,7 +94,7 @@ test intent_with {
 const names: List<Text> = ["Morag", "Tobias", "Inês", "Finn"]
 
 // That day's closed auction, in a week where the player bids at this share of market value.
-fn auction_on(day: Day, seed: Int, percent: Int) -> Auction {
+fn auction_on(day: Day, seed: Seed, percent: Int) -> Auction {
   var week = Week.new(seed)
   loop {
     lot = week.auction.lot
@@ -125,7 +125,7 @@ fn reasons_page(auction: Auction, number: Size) -> tui.Frame {
 
 test "each sale names its buyer, and gives the reason of the rival who'd have bid first" (
   day: Day,
-  seed: Int,
+  seed: Seed,
   percent: u8,
 ) {
   auction = auction_on(day, seed, percent)
@@ -145,7 +145,7 @@ test "each sale names its buyer, and gives the reason of the rival who'd have bi
 }
 
 // What the list says of a lot, in a week where the player never bids.
-fn account_of(seed: Int, day: Day, number: Size) -> Text {
+fn account_of(seed: Seed, day: Day, number: Size) -> Text {
   page = list_page(auction_on(day, seed, 0)).text()
   rows = page.lines().map(row => "{row.replace("│", "").trim()}")
   "{rows[2 * number - 1].split_text("  ").last() else ""}. {rows[2 * number]}"
@@ -195,7 +195,7 @@ fn step_row(step: Step, facts: Situation) -> Text {
 
 test "each rival's box has its own steps, with the main one picked out" (
   day: Day,
-  seed: Int,
+  seed: Seed,
   percent: u8,
 ) {
   auction = auction_on(day, seed, percent)

@@ -1,5 +1,6 @@
 // These play the game through its real view, on a Session in place of a terminal.
 import ./pixels
+import ./week { Seed }
 
 type Player { app: App, session: ui.Session, screen: Text = "" }
 
@@ -33,7 +34,7 @@ fn Player.number_after(self, text: Str) -> Int? {
 const digits = ascii_set("0123456789")
 const not_digits = ascii_set_where(byte => not byte.is_digit())
 
-fn in_the_hall(seed: Int, size: (Int, Int) = (80, 24)) -> Player {
+fn in_the_hall(seed: Seed, size: (Int, Int) = (80, 24)) -> Player {
   var player = Player { app: App.new(seed), session: ui.Session.new(size) }
   player.press("\r\r")
   player
@@ -314,7 +315,7 @@ fn Player.bid_at(edit self, percent: Int) {
 
 type Boldness = Int where 40 <= it <= 120
 
-test "nothing is cut off on the smallest screen, in any week" (seed: u32, percent: Boldness) {
+test "nothing is cut off on the smallest screen, in any week" (seed: Seed, percent: Boldness) {
   set_time_limit(120s)
   var player = in_the_hall(seed)
   while player.app.game.scene != :week_over {
@@ -368,7 +369,7 @@ test "every day's accounts add up on the screen, and list just what spoiled" {
 }
 
 test "the week after the highest seed can be played again too" {
-  var player = in_the_hall(u32.max_value())
+  var player = in_the_hall(4_294_967_295)
   player.press("s\r".repeat(120))
   player.press("n")
   player.press("s\r".repeat(120))

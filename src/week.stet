@@ -9,8 +9,13 @@ import ./rival { Rival }
 import ./room { Buyer, Room }
 import ./shop { Shop, Takings, after_trading }
 
+pub const max_seed = 4_294_967_295
+
+// A week's number, which --seed takes.
+pub type Seed = Int where 0 <= it <= max_seed
+
 pub type Week {
-  pub readonly seed: Int,
+  pub readonly seed: Seed,
   pub readonly weather: Weather,
   pub readonly shop: Shop,
   pub readonly auction: Auction,
@@ -30,11 +35,11 @@ pub spec fn Week.looks_like(self, other: Week) -> Bool {
 // the player has would change the rivals' luck.
 type Chance = opening_purse | harbor | player | rivals
 
-fn dice(seed: Int, day: Day, chance: Chance) -> Rng {
+fn dice(seed: Seed, day: Day, chance: Chance) -> Rng {
   random.stream(seed, Int(day) * Chance.all.size + Int(chance))
 }
 
-pub fn Week.new(seed: Int) -> Week {
+pub fn Week.new(seed: Seed) -> Week {
   // To the room, the week starts just as it would if the player had nothing.
   claim if first_dawn(seed, Shop.new(0)) returns penniless { result.looks_like(penniless) }
 
@@ -42,11 +47,11 @@ pub fn Week.new(seed: Int) -> Week {
   first_dawn(seed, Shop.new(rng.between(120, 170)))
 }
 
-fn first_dawn(seed: Int, take shop: Shop) -> Week {
+fn first_dawn(seed: Seed, take shop: Shop) -> Week {
   dawn(seed, :monday, shop, Persona.all.map(who => Rival.new(who)), Room.new())
 }
 
-fn dawn(seed: Int, day: Day, take shop: Shop, take rivals: List<Rival>, take room: Room) -> Week {
+fn dawn(seed: Seed, day: Day, take shop: Shop, take rivals: List<Rival>, take room: Room) -> Week {
   var rng = dice(seed, day, :harbor)
   landing = harbor.land(edit rng, day)
 
@@ -59,7 +64,7 @@ fn dawn(seed: Int, day: Day, take shop: Shop, take rivals: List<Rival>, take roo
 
 // This is apart from `dawn` so that the player's shop is out of its reach.
 fn open_auction(
-  seed: Int,
+  seed: Seed,
   day: Day,
   crates: [Crate],
   take rivals: List<Rival>,

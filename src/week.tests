@@ -16,7 +16,7 @@ fn Week.play_morning(edit self, percent: Size) {
   }
 }
 
-fn play_week(seed: Int, percent: Size) -> Week {
+fn play_week(seed: Seed, percent: Size) -> Week {
   var week = Week.new(seed)
   loop {
     week.play_morning(percent)
@@ -44,7 +44,7 @@ test "a seed always gives the same week" {
   expect play_week(7, 70).standings() != play_week(8, 70).standings()
 }
 
-test "every pound is accounted for, and no rival overspends" (seed: Int, percent: u8) {
+test "every pound is accounted for, and no rival overspends" (seed: Seed, percent: u8) {
   var week = Week.new(seed), mornings = 0
   loop {
     purse = week.shop.purse
@@ -89,7 +89,7 @@ fn rich_shop() -> Shop {
 }
 
 test "rivals treat two players alike who bid alike, whatever their purses and orders" (
-  seed: Int,
+  seed: Seed,
   wanted: [u8; 7],
 ) {
   var poor = Week.new(seed), rich = Week.new(seed)
@@ -106,7 +106,7 @@ test "rivals treat two players alike who bid alike, whatever their purses and or
 
 // A poor player bids at every price from this share of market value down, and is often refused. A
 // rich one makes only the bids that won. Returns how many bids won, and how many were refused.
-fn shadow_poor_player(seed: Int, purse: Pounds, percent: Size) -> (Int, Int) {
+fn shadow_poor_player(seed: Seed, purse: Pounds, percent: Size) -> (Int, Int) {
   var poor = Week.new(seed), rich = Week.new(seed), wins = 0, refusals = 0
   poor.shop = Shop.new(purse)
   rich.shop = rich_shop()
@@ -136,11 +136,15 @@ fn shadow_poor_player(seed: Int, purse: Pounds, percent: Size) -> (Int, Int) {
   }
 }
 
-test "rivals can't tell a thin purse from a fat one, all week" (seed: Int, purse: u8, percent: u8) {
+test "rivals can't tell a thin purse from a fat one, all week" (
+  seed: Seed,
+  purse: u8,
+  percent: u8,
+) {
   _ = shadow_poor_player(seed, purse, percent)
 }
 
-test "the week opens in the same way for a player who has nothing" (seed: Int) {
+test "the week opens in the same way for a player who has nothing" (seed: Seed) {
   expect first_dawn(seed, Shop.new(0)).auction == Week.new(seed).auction
 }
 
