@@ -41,4 +41,4 @@
   The player seems broke when the guess is under three quarters of a crate's going price.
 - Faces hint at tactics and never at budgets. Tobias's shows nothing until he wins.
 - Fish that's left after Sunday is worthless. The player wins a tie in the standings.
-- N on the last screen starts the week with the next seed.
+- N on the last screen starts the week with the next seed. After 4294967295 comes 0.

@@ -118,7 +118,7 @@ pub fn Game.handle(edit self, input: Input) {
     (:reasons(lot), :ask_why | :proceed) => @scene = :recap(lot)
     (:recap(_), :proceed) => @scene = :takings
     (:takings, :proceed) => @sleep()
-    (:week_over, :play_again) => self = Game.new(@week.seed + 1)
+    (:week_over, :play_again) => self = Game.new(@week.next_seed())
     else => {}
   }
 }

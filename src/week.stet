@@ -9,7 +9,7 @@ import ./rival { Rival }
 import ./room { Buyer, Room }
 import ./shop { Shop, Takings, after_trading }
 
-pub const max_seed = 4_294_967_295
+const max_seed = 4_294_967_295
 
 // A week's number, which --seed takes.
 pub type Seed = Int where 0 <= it <= max_seed
@@ -76,6 +76,10 @@ fn open_auction(
 }
 
 pub fn Week.day(self) -> Day { @auction.day }
+
+pub fn Week.next_seed(self) -> Seed {
+  if @seed == max_seed { 0 } else { @seed + 1 }
+}
 
 pub fn Week.tick(edit self) {
   claim @shop == old @shop
