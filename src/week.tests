@@ -63,6 +63,28 @@ test "every pound is accounted for, and no rival overspends" (seed: Seed, percen
   expect mornings == 7
 }
 
+// The same money, fish and orders, with any new orders after them.
+fn carries_on(tomorrow: Shop, today: Shop) -> Bool {
+  tomorrow.purse == today.purse
+    and tomorrow.profit() == today.profit()
+    and tomorrow.stock == today.stock
+    and tomorrow.orders.first_items(today.orders.size) == today.orders
+}
+
+test "every shop starts the day with what it had the night before" (seed: Seed, percent: u8) {
+  var week = Week.new(seed)
+  loop {
+    week.play_morning(percent)
+    tomorrow = week.next_morning() else break
+    expect carries_on(tomorrow.shop, week.shop)
+    for seat, rival in week.auction.rivals {
+      expect carries_on(tomorrow.auction.rivals[seat].shop, rival.shop)
+    }
+
+    week = tomorrow
+  }
+}
+
 // Buys one lot a morning at its opening price, whatever the shop needs.
 fn Week.play_blindly(edit self, wanted: Size) {
   loop {
