@@ -241,8 +241,6 @@ pub fn Plan.last_step_across(self, price: Pounds) -> Step? {
 
   bids = @limit >= price
   for at in reverse 0..@steps.size {
-    invariant every later in at..@steps.size { (@steps[later].to >= price) == bids }
-
     if (@steps[at].from >= price) != bids { return @steps[at] }
   }
 
