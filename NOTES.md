@@ -5,6 +5,14 @@
   answers both: it gives your profit, and ranks all five buyers by profit.
 - The recap has to give true reasons, and budgets and orders are hidden. So they're hidden while the
   auction runs, and the recap gives away as much of them as explains that morning's bids.
+- Should the clock wait for a slow terminal? Today "on the screen" means last sent to the terminal. If
+  that freezes, Space pays less than it shows, or after some seconds buys the next crate, unseen. The
+  game could ask the terminal to confirm each price, but then a slow link would slow the clock.
+- Do faces give away too much of a budget? A rival who leans in and then shrugs at the sale may be out
+  of money, since with more it would have "just missed it". Hiding that means dropping the faces for
+  near misses.
+- Should the recap be harder to skip? An Enter that's meant for the last sale, but comes just as that
+  moves on by itself, leaves the recap, and there's no way back. The last sale could wait for Enter.
 
 ## Rules that must always hold
 1. The first bid wins the crate, at the price that's on the screen at that moment.
@@ -39,6 +47,7 @@
 - The room's guess starts at £140, falls by what the player pays and rises overnight by the market
   value of what they won. If they pay more than the guess, it supposes that they have as much again.
   The player seems broke when the guess is under three quarters of a crate's going price.
-- Faces hint at tactics and never at budgets. Tobias's shows nothing until he wins.
+- Faces hint at tactics and near misses, and have no look for being out of money. Tobias's shows
+  nothing until he wins.
 - Fish that's left after Sunday is worthless. The player wins a tie in the standings.
 - N on the last screen starts the week with the next seed. After 4294967295 comes 0.

@@ -9,7 +9,8 @@ about a quarter of an hour.
     tmp/main             # a new week
     tmp/main --seed 3    # the same catches every time
 
-It needs a terminal of at least 80 by 24, and fills a larger one.
+It needs a terminal of at least 80 by 24, and fills a larger one. The terminal has to keep up: if it
+freezes or lags, the sale goes on unseen, and Space bids for whichever crate is on the clock by then.
 
 | Key | What it does |
 |-|-|
@@ -31,9 +32,9 @@ make of it. If it's low they wait you out, even if they're wrong.
 ## What's proved
 - **The first bid wins.** While the clock runs, a bid that you can pay for buys the crate at the price
   that the game had ready to show, even if the next drop falls due at that instant. Any other bid buys
-  nothing. The clock drops a pound at a time, never passes a rival's limit, and stops for good at a
-  sale. A rival who wins had the highest limit, and pays the clock's price. That the terminal really
-  showed that price is only tested.
+  nothing. The clock never passes a rival's limit, and stops for good at a sale. A rival who wins had
+  the highest limit, and pays the clock's price. It's only tested that each beat takes off one pound,
+  and that the price you pay is the last one that was sent to the terminal.
 - **Nobody overspends.** The lots that a rival wins never cost more than its morning's budget, and
   its purse always covers what's left of that. You never pay more than your purse.
 - **Only a bid takes your money,** and only Space bids. No other key or beat of the clock touches
@@ -52,8 +53,9 @@ make of it. If it's low they wait you out, even if they're wrong.
   facts behind them are the rival's real orders, fish, budget and near misses, the real lots to come,
   and the room's real going price and guess. The main reason is money if that held the rival back, and
   otherwise the largest step apart from its usual margin. For a rival who sat out, or would take the
-  opening price, it's whatever tipped that choice. That a crate's "worth" is what it would really
-  earn is only tested, and so are the recap's words and layout.
+  opening price, it's whatever tipped that choice. It's only tested that each tactic's pounds go
+  under its own name, that a crate's "worth" is what it would really earn, and that the recap's words
+  match the plan.
 - **No fish goes missing, and all that's sold is paid for.** After a day's trade, every kilo of each
   species and age is delivered, sold, spoiled or on ice. Only fish on its last day spoils, and the
   rest ages by one day. A restaurant gets all that it wants or all that suits it, never gets the wrong
@@ -62,8 +64,8 @@ make of it. If it's low they wait you out, even if they're wrong.
   them, and the counter the freshest, is only tested.
 
 Also only tested: what the harbor lands and orders, that open orders and the rivals' shops carry over
-to the next dawn, the pace and balance of the game, what the other keys do, and the screens, including
-that the rivals' row shows no budgets.
+to the next dawn, the size of their budgets, the pace and balance of the game, what the other keys
+do, and the screens, including that the rivals' row shows no budgets.
 
 The proofs are about a game that keeps running. Overflow and indexes are checked at run time, and it's
 only tested that play never trips those checks.

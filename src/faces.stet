@@ -1,4 +1,5 @@
-// What can be read from a rival's face. It hints at the rival's tactic, and never at its budget.
+// What can be read from a rival's face. It hints at the rival's tactic and its near misses.
+// There's no face for being out of money.
 import ./lot { Lot }
 import ./persona { Persona }
 

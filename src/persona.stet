@@ -3,7 +3,7 @@
 // - `learning` is how far they move from there toward the price that the room has been paying.
 // - `panic` is how much of the worth they add when they're running short for an order.
 // - `patience` is how much they take off when there's plenty more to come.
-// - `temper` is how much of the worth they add for each lot in a row that they were beaten to.
+// - `temper` is how much of the worth they add for each near miss since their last win.
 // - `cunning` is how much they take off when the player seems broke.
 // `budget` is a typical Monday's. The real one is drawn afresh each morning, and is hidden.
 import ./fish { Pounds }
