@@ -375,3 +375,46 @@ test "the week after the highest seed can be played again too" {
   player.press("s\r".repeat(120))
   expect player.number_after("use --seed ") == 0
 }
+
+// Lets this much time pass, and draws each beat that falls due.
+fn Player.wait(edit self, time: Duration) {
+  var left = time
+  while @session.next_timeout() is some(timeout) and timeout <= left {
+    left -= timeout
+    @beat()
+  }
+
+  @session.advance(left)
+  @draw()
+}
+
+fn Player.press_space_for_a_minute(edit self) {
+  for _ in 0..60 {
+    @press(" ")
+    @wait(1s)
+  }
+}
+
+test "a lot that a rival won stays until Enter, so a late Space buys nothing" {
+  var player = in_the_hall(21)
+  player.press("\r")
+  player.wait(14s)
+  player.press_space_for_a_minute()
+  expect player.number_after("Purse       £") == 121 and player.shows("On ice      0 kg")
+  expect player.shows("Lot 1 of 10") and player.shows("SOLD to Inês, £27")
+
+  player.press("\r")
+  expect player.shows("Lot 2 of 10") and player.shows("CRAB, 7 kg")
+  player.wait(2999ms)
+  expect player.shows("Opening at £126")
+  player.wait(1ms)
+  expect player.shows("£126 is over your purse") and player.app.game.scene == :bidding
+}
+
+test "a lot that the player won stays too, so more Spaces buy nothing more" {
+  var player = in_the_hall(21)
+  player.press("\r")
+  player.press_space_for_a_minute()
+  expect player.number_after("Purse       £") == 71 and player.shows("On ice      7 kg")
+  expect player.shows("Lot 1 of 10") and player.shows("SOLD to you, £50")
+}
