@@ -27,6 +27,9 @@ pub fn App.handle(edit self, input: Input, now: Duration) {
   claim identical(@on_screen(now), (old self).on_screen(now))
   claim (old @game).restarts_on(input) or @game.week.shop.purse >= (old @game).week.shop.purse
 
+  // The screen may be frozen, so the hall never leaves a lot unless the player moves on.
+  claim if (old @game).is_in_hall() and input != :proceed { @game.is_on_lot_of(old @game) }
+
   @remember_screen(now)
   @game.handle(input)
 }
@@ -44,6 +47,9 @@ pub fn App.bid(edit self, now: Duration) {
   } else {
     identical(@game.week, (old @game).week)
   }
+
+  // Nor does a bid move the hall on.
+  claim if shown.is_on_lot_of(old @game) { @game.is_on_lot_of(shown) }
 
   @remember_screen(now)
   var seen = copy @before_change

@@ -45,6 +45,17 @@ pub spec fn Game.looks_like(self, other: Game) -> Bool {
   @week.looks_like(other.week) and @scene == other.scene and @is_paused == other.is_paused
 }
 
+pub spec fn Game.is_in_hall(self) -> Bool { @scene is :showing | :bidding | :sold }
+
+// Both games are in the hall, with the same lot of the same morning on the clock.
+pub spec fn Game.is_on_lot_of(self, other: Game) -> Bool {
+  @is_in_hall()
+    and other.is_in_hall()
+    and @week.day() == other.week.day()
+    and @week.auction.earlier.size == other.week.auction.earlier.size
+    and @week.auction.lot.crate == other.week.auction.lot.crate
+}
+
 pub fn Game.new(seed: Seed) -> Game { Game { week: Week.new(seed) } }
 
 // How long until the next beat, or none if the scene waits for the player.
@@ -101,6 +112,11 @@ pub fn Game.handle(edit self, input: Input) {
     (@week.shop, takings) == after_trading(before.shop, before.day())
   } else {
     (old self).restarts_on(input) or @week.shop.holds_same_as(before.shop)
+  }
+
+  // A finished lot stays as it is until the player moves on.
+  claim if (old @scene) == :sold and input != :proceed {
+    @scene == :sold and identical(@week, before)
   }
 
   if input == :pause { @is_paused = not @is_paused }

@@ -24,6 +24,13 @@ pub fn show(edit app: App) {
   claim before App.bid(_, _) { last ui.is_pressed(:char(' ')) returned true }
   claim never uses Week.bid except [App.bid]
 
+  // Only Enter moves on.
+  claim before App.handle(_, input, _) {
+    if input == :proceed { last ui.is_pressed(:enter) returned true }
+  }
+
+  claim never uses Game.handle except [App.handle]
+
   ui.with_size((columns, rows) => {
     // Nothing may be sold while the price is out of sight, so the game waits.
     if columns < min_columns or rows < min_rows {
