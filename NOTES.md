@@ -5,9 +5,6 @@
   answers both: it gives your profit, and ranks all five buyers by profit.
 - The recap has to give true reasons, and budgets and orders are hidden. So they're hidden while the
   auction runs, and the recap gives away as much of them as explains that morning's bids.
-- Should the clock wait for a slow terminal? Today "on the screen" means last sent to the terminal. If
-  that freezes, Space pays less than it shows, or after some seconds buys the next crate, unseen. The
-  game could ask the terminal to confirm each price, but then a slow link would slow the clock.
 - Do faces give away too much of a budget? A rival who leans in and then shrugs at the sale may be out
   of money, since with more it would have "just missed it". Hiding that means dropping the faces for
   near misses.
@@ -24,10 +21,16 @@
 5. Rivals change tactics after every lot. They jump earlier when they're running short, and wait
    me out when I seem broke.
 6. Every kilo that I win is sold, kept on ice or spoiled, and I'm paid for all that's sold.
+7. Without an Enter from me, the hall never leaves the lot that it's on, so no wait and no number of
+   Spaces buys any other crate.
 
 ## Other rules that a player would notice
 - A crate is on show for 3 seconds, and can't be bought until the clock starts. The clock then takes
   10 seconds to fall from 180% of market value to 25%, where an unsold crate is withdrawn.
+- Every finished lot, won or withdrawn, stays on the screen until Enter, and so does the morning's
+  last. Space does nothing there.
+- "On the screen" means last sent to the terminal. The game never asks the terminal to confirm a
+  price, and the clock doesn't wait for a slow one.
 - A rival bids at the end of a price's time on the screen, so the player wins a tie. Between rivals,
   the higher limit wins, and then the seat further left.
 - A bid above the purse is refused. The clock runs on, and the room doesn't notice.

@@ -9,8 +9,9 @@ about a quarter of an hour.
     tmp/main             # a new week
     tmp/main --seed 3    # the same catches every time
 
-It needs a terminal of at least 80 by 24, and fills a larger one. The terminal has to keep up: if it
-freezes or lags, the sale goes on unseen, and Space bids for whichever crate is on the clock by then.
+It needs a terminal of at least 80 by 24, and fills a larger one. A finished lot stays on the screen
+until you press Enter. The clock doesn't wait for a terminal that lags or freezes, so there Space can
+pay less than the price shown, or come too late, and an Enter that's pressed blind still moves on.
 
 | Key | What it does |
 |-|-|
@@ -35,6 +36,9 @@ make of it. If it's low they wait you out, even if they're wrong.
   nothing. The clock never passes a rival's limit, and stops for good at a sale. A rival who wins had
   the highest limit, and pays the clock's price. It's only tested that each beat takes off one pound,
   and that the price you pay is the last one that was sent to the terminal.
+- **Only Enter leaves a lot.** No beat of the clock, bid or other key takes the hall to another lot or
+  out to the recap, so no wait and no number of Spaces buys any other crate. That Enter does move on
+  is only tested.
 - **Nobody overspends.** The lots that a rival wins never cost more than its morning's budget, and
   its purse always covers what's left of that. You never pay more than your purse.
 - **Only a bid takes your money,** and only Space bids. No other key or beat of the clock touches

@@ -3,7 +3,6 @@ import ./shop { after_trading }
 import ./week { Seed, Week }
 
 const showing_time = 3s
-const sold_time = 2500ms
 
 // How long the clock takes from the opening price to the reserve, whatever the crate is worth.
 const fall_time = 10s
@@ -14,6 +13,7 @@ pub type Scene =
   // The crate is on show, and the clock hasn't started.
   | showing
   | bidding
+  // The lot has been won or withdrawn.
   | sold
   // Each of these holds the position of the lot that's selected.
   | recap(Size)
@@ -65,8 +65,7 @@ pub fn Game.beat_time(self) -> Duration? {
   match @scene {
     :showing => showing_time
     :bidding => fall_time / (lot.opening - lot.reserve + 1)
-    :sold => sold_time
-    :welcome | :briefing | :recap(_) | :reasons(_) | :takings | :week_over => none
+    :welcome | :briefing | :sold | :recap(_) | :reasons(_) | :takings | :week_over => none
   }
 }
 
@@ -127,7 +126,7 @@ pub fn Game.handle(edit self, input: Input) {
     (:showing, :beat | :proceed) => @scene = :bidding
     (:bidding, :beat) => @tick()
     (:showing | :bidding, :pass) => @sit_out()
-    (:sold, :beat | :proceed) => @leave_lot()
+    (:sold, :proceed) => @leave_lot()
     (:recap(lot), :previous | :next) => @scene = :recap(@neighbor(lot, input))
     (:reasons(lot), :previous | :next) => @scene = :reasons(@neighbor(lot, input))
     (:recap(lot), :ask_why) => @scene = :reasons(lot)

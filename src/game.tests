@@ -44,7 +44,7 @@ test "the morning closes after its last lot" {
   for _ in 0..10 {
     expect game.scene == :showing
     game.handle(:pass)
-    game.handle(:beat)
+    game.handle(:proceed)
   }
 
   expect game.week.takings is not none and game.beat_time() is none

@@ -62,13 +62,13 @@ test "the hall shows what each crate is worth to the player's shop" {
   }
 }
 
-test "the clock starts by itself, and a lot that's left alone is sold and followed" {
+test "the clock starts by itself, and a lot that's left alone is sold, and followed at Enter" {
   var player = in_the_hall(3)
   player.beat()
   expect player.app.game.scene == :bidding
   while player.app.game.scene == :bidding { player.beat() }
   expect player.number_after(", £") == player.app.game.week.auction.lot.price
-  player.beat()
+  player.press("\r")
   expect player.shows("Lot 2 of 10")
 }
 
@@ -417,4 +417,22 @@ test "a lot that the player won stays too, so more Spaces buy nothing more" {
   player.press_space_for_a_minute()
   expect player.number_after("Purse       £") == 71 and player.shows("On ice      7 kg")
   expect player.shows("Lot 1 of 10") and player.shows("SOLD to you, £50")
+}
+
+test "every finished lot waits for Enter, whether it was sold or withdrawn" {
+  var player = in_the_hall(1), withdrawn = 0
+  while player.app.game.scene != :week_over {
+    if player.app.game.scene == :showing {
+      player.press("s")
+      finished = player.screen
+      player.wait(1m)
+      player.press(" ")
+      expect player.screen == finished and player.session.next_timeout() is none
+      if player.shows("Withdrawn at") { withdrawn += 1 }
+    }
+
+    player.press("\r")
+  }
+
+  expect withdrawn > 0
 }
