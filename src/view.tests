@@ -436,3 +436,26 @@ test "every finished lot waits for Enter, whether it was sold or withdrawn" {
 
   expect withdrawn > 0
 }
+
+// Sits out each lot that's left this morning, and stays on the last sale.
+fn Player.sit_out_the_rest(edit self) {
+  @press("s")
+  while not @app.game.week.auction.is_over() { @press("\rs") }
+}
+
+fn Player.selects_first_sale(self) -> Bool { @shows("The morning's sales") and @shows("▶  1 ") }
+
+test "R goes back from the shop's page to a recap that was skipped" {
+  var player = in_the_hall(21)
+  player.sit_out_the_rest()
+  player.wait(1m)
+  expect player.shows("Lot 10 of 10") and player.shows("SOLD to Morag, £39")
+  player.press("\r")
+  recap = player.screen
+  player.press("\r")
+  expect player.shows("Monday in your shop")
+
+  player.press(each("r", "R"))
+  expect player.selects_first_sale() and player.screen == recap
+  expect player.screen.lines().any(row => row.contains("▶") and row.contains("Inês paid £27"))
+}
