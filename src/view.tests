@@ -1,4 +1,5 @@
 // These play the game through its real view, on a Session in place of a terminal.
+import ./calendar { Day }
 import ./pixels
 import ./week { Seed }
 
@@ -458,4 +459,48 @@ test "R goes back from the shop's page to a recap that was skipped" {
   player.press(each("r", "R"))
   expect player.selects_first_sale() and player.screen == recap
   expect player.screen.lines().any(row => row.contains("▶") and row.contains("Inês paid £27"))
+}
+
+// Whether the list of sales is showing, or would be after one of the keys that the footer offers.
+fn Player.can_reach_the_sales(self) -> Bool {
+  footer = @screen.lines().last() else panic("{@screen}")
+  offered = footer.split_text("  ").filter_map(help => "{try help.words().first()}")
+  @shows("The morning's sales") or offered.any(key => {
+    var other = Player { app: @app, session: ui.Session.new((80, 24)) }
+    other.press(if key == "Enter" { "\r" } else { key })
+    other.shows("The morning's sales")
+  })
+}
+
+table Key | bytes: Str {
+  enter   | "\r"
+  space   | " "
+  up      | "\x1b[A"
+  down    | "\x1b[B"
+  n       | "n"
+  p       | "p"
+  r       | "r"
+  s       | "s"
+  w       | "w"
+}
+
+test "no keys lose the recap before bed, or change the week" (
+  seed: Seed,
+  day: Day,
+  keys: List<Key>,
+) {
+  var player = in_the_hall(seed)
+  while player.app.game.week.day() != day or player.app.game.week.takings is none {
+    player.app.handle(:pass, 0s)
+    player.app.handle(:proceed, 0s)
+  }
+
+  player.draw()
+  week = player.app.game.week
+  for key in keys.first_items(30) {
+    if key == :enter and player.shows("to bed") { continue }
+    player.press(key.bytes)
+    expect player.app.game.week == week
+    expect player.shows("PAUSED") or player.can_reach_the_sales()
+  }
 }
