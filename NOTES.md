@@ -8,8 +8,6 @@
 - Do faces give away too much of a budget? A rival who leans in and then shrugs at the sale may be out
   of money, since with more it would have "just missed it". Hiding that means dropping the faces for
   near misses.
-- Should the recap be harder to skip? An Enter that's meant for the last sale, but comes just as that
-  moves on by itself, leaves the recap, and there's no way back. The last sale could wait for Enter.
 
 ## Rules that must always hold
 1. The first bid wins the crate, at the price that's on the screen at that moment.
@@ -23,6 +21,8 @@
 6. Every kilo that I win is sold, kept on ice or spoiled, and I'm paid for all that's sold.
 7. Without an Enter from me, the hall never leaves the lot that it's on, so no wait and no number of
    Spaces buys any other crate.
+8. Going back to the recap, however often, changes nobody's money, fish or orders, and nothing in the
+   rest of the week.
 
 ## Other rules that a player would notice
 - A crate is on show for 3 seconds, and can't be bought until the clock starts. The clock then takes
@@ -47,6 +47,8 @@
   step apart from the usual margin. It's never a rise that the crate's worth took back in full.
   But for a rival who sat out, or would take the opening price, it's the step that last put its limit
   beyond that end of the clock, or the crate's worth if the limit was there all along.
+- R goes back to the list of sales with lot 1 selected, and Enter there returns to the shop's page.
+  R does nothing on other screens or while paused.
 - The room's guess starts at £140, falls by what the player pays and rises overnight by the market
   value of what they won. If they pay more than the guess, it supposes that they have as much again.
   The player seems broke when the guess is under three quarters of a crate's going price.

@@ -19,6 +19,7 @@ pay less than the price shown, or come too late, and an Enter that's pressed bli
 | Enter | Moves on, or starts the clock early |
 | S | Sits this lot out |
 | Arrows, W | In the recap, choose a lot and see every rival's sums |
+| R | On your shop's page, goes back to that morning's recap |
 | P or Esc | Pauses |
 | Q | Pauses, and quits if pressed again. A week isn't saved |
 
@@ -60,6 +61,9 @@ make of it. If it's low they wait you out, even if they're wrong.
   opening price, it's whatever tipped that choice. It's only tested that each tactic's pounds go
   under its own name, that a crate's "worth" is what it would really earn, and that the recap's words
   match the plan.
+- **Going back to the recap changes nothing.** From when the recap is first shown until you go to bed,
+  no key changes anyone's money, fish or orders, or anything else that the rest of the week is played
+  from. That R is the key that goes back is only tested.
 - **No fish goes missing, and all that's sold is paid for.** After a day's trade, every kilo of each
   species and age is delivered, sold, spoiled or on ice. Only fish on its last day spoils, and the
   rest ages by one day. A restaurant gets all that it wants or all that suits it, never gets the wrong

@@ -30,6 +30,12 @@ pub fn App.handle(edit self, input: Input, now: Duration) {
   // The screen may be frozen, so the hall never leaves a lot unless the player moves on.
   claim if (old @game).is_in_hall() and input != :proceed { @game.is_on_lot_of(old @game) }
 
+  // Until bed, going between the recap and the shop's page changes nothing in the week.
+  spec goes_to_bed = (old @game).scene == :takings and input == :proceed
+  claim if (old @game).is_looking_back() and not goes_to_bed {
+    @game.is_looking_back() and identical(@game.week, (old @game).week)
+  }
+
   @remember_screen(now)
   @game.handle(input)
 }

@@ -22,7 +22,7 @@ pub type Scene =
   | week_over
 
 // A bid isn't one of these, since it has to be matched to what was on the screen. See `App.bid`.
-pub type Input = beat | proceed | pass | pause | previous | next | ask_why | play_again
+pub type Input = beat | proceed | pass | pause | previous | next | ask_why | reread | play_again
 
 pub type Game {
   pub readonly week: Week,
@@ -55,6 +55,8 @@ pub spec fn Game.is_on_lot_of(self, other: Game) -> Bool {
     and @week.auction.earlier.size == other.week.auction.earlier.size
     and @week.auction.lot.crate == other.week.auction.lot.crate
 }
+
+pub spec fn Game.is_looking_back(self) -> Bool { @scene is :recap(_) | :reasons(_) | :takings }
 
 pub fn Game.new(seed: Seed) -> Game { Game { week: Week.new(seed) } }
 
@@ -118,6 +120,12 @@ pub fn Game.handle(edit self, input: Input) {
     @scene == :sold and identical(@week, before)
   }
 
+  // The way back leads from the shop's page to the first sale, and does nothing anywhere else.
+  claim if input == :reread {
+    goes_back = (old @scene) == :takings and not (old @is_paused)
+    identical(self, if goes_back { Game { ..old self, scene: :recap(0) } } else { old self })
+  }
+
   if input == :pause { @is_paused = not @is_paused }
   if @is_paused { return }
   match (@scene, input) {
@@ -132,6 +140,7 @@ pub fn Game.handle(edit self, input: Input) {
     (:recap(lot), :ask_why) => @scene = :reasons(lot)
     (:reasons(lot), :ask_why | :proceed) => @scene = :recap(lot)
     (:recap(_), :proceed) => @scene = :takings
+    (:takings, :reread) => @scene = :recap(0)
     (:takings, :proceed) => @sleep()
     (:week_over, :play_again) => self = Game.new(@week.next_seed())
     else => {}

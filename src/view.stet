@@ -59,6 +59,7 @@ fn read_keys(edit app: App) {
   if ui.is_pressed(:up) or ui.is_pressed(:left) { app.handle(:previous, now) }
   if ui.is_pressed(:down) or ui.is_pressed(:right) { app.handle(:next, now) }
   if is_letter('w') { app.handle(:ask_why, now) }
+  if is_letter('r') { app.handle(:reread, now) }
   if is_letter('n') { app.handle(:play_again, now) }
   if is_letter('p') or ui.is_pressed(:escape) { app.handle(:pause, now) }
 
@@ -135,7 +136,7 @@ fn key_help(game: Game) -> List<(Str, Str)> {
       ("Enter", "to your shop"),
     ]
     :reasons(_) => [("↑↓", "another lot"), ("W", "back to the list")]
-    :takings => [("Enter", "to bed")]
+    :takings => [("Enter", "to bed"), ("R", "back to the recap")]
     :week_over => [("N", "a new week")]
   }
 

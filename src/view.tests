@@ -504,3 +504,69 @@ test "no keys lose the recap before bed, or change the week" (
     expect player.shows("PAUSED") or player.can_reach_the_sales()
   }
 }
+
+test "the recap works as before after R, and R always starts at its first lot" {
+  var player = in_the_hall(21)
+  player.sit_out_the_rest()
+  player.press("\r\rr")
+  player.press("\x1b[B")
+  expect player.shows("▶  2 ")
+  player.press("w")
+  expect player.shows("Lot  2 Crab") and player.shows("Usual margin")
+  player.press("w\r")
+  expect player.shows("Monday in your shop") and player.shows("R back to the recap")
+  player.press("r")
+  expect player.selects_first_sale()
+}
+
+fn in_the_shop_with_cod() -> Player {
+  var player = in_the_hall(21)
+  player.press("\r")
+  player.press(" ")
+  player.sit_out_the_rest()
+  player.press("\r\r")
+  player
+}
+
+test "going back to the recap changes neither the day's accounts nor the rest of the week" {
+  var player = in_the_shop_with_cod(), direct = in_the_shop_with_cod()
+  expect player.screen.lines()
+    .any(row => row.contains("Counter      5 kg") and row.contains("+£20"))
+  expect player.shows("2 kg tired cod") and player.number_after("Your purse is now £") == 91
+  for _ in 0..3 {
+    player.press("r")
+    expect player.selects_first_sale()
+    player.press("\r")
+    expect player.screen == direct.screen
+  }
+
+  while direct.app.game.scene != :week_over {
+    player.press("\rs")
+    direct.press("\rs")
+    expect player.screen == direct.screen and player.app.game == direct.app.game
+  }
+}
+
+test "R does nothing while paused" {
+  var player = in_the_shop_with_cod()
+  player.press("p")
+  player.press("r")
+  expect player.shows("Monday in your shop") and player.shows("PAUSED")
+  player.press("p")
+  expect player.shows("Monday in your shop")
+}
+
+test "R does nothing on any other screen" {
+  var player = Player { app: App.new(21), session: ui.Session.new((80, 24)) }
+  player.draw()
+
+  // The welcome, the briefing, the hall's three scenes, the recap's two, and the last screen.
+  for keys in ["", "\r", "\r", "\r", "s", "\rs".repeat(9) + "\r\x1b[B", "w", "s\r".repeat(120)] {
+    player.press(keys)
+    (game, screen) = (player.app.game, player.screen)
+    player.press("r")
+    expect player.app.game == game and player.screen == screen
+  }
+
+  expect player.shows("The week is over")
+}
