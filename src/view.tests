@@ -570,3 +570,14 @@ test "R does nothing on any other screen" {
 
   expect player.shows("The week is over")
 }
+
+test "a paused clock says so, and doesn't offer the crate" {
+  var player = in_the_hall(21)
+  player.press("\r")
+  player.press(each("p", "q", "\x1b"))
+  player.press(" ")
+  expect player.shows("Paused at £50") and not player.shows("SPACE buys")
+  expect player.number_after("Purse       £") == 121
+  player.press("p")
+  expect player.shows("SPACE buys at £50") and not player.shows("Paused at")
+}
