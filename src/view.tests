@@ -581,3 +581,17 @@ test "a paused clock says so, and doesn't offer the crate" {
   player.press("p")
   expect player.shows("SPACE buys at £50") and not player.shows("Paused at")
 }
+
+// A move without a key lets a second pass.
+test "the clock offers a price just when Space would pay it" (seed: Seed, moves: List<Key?>) {
+  var player = in_the_hall(seed)
+  player.press("\r")
+  for move in moves.first_items(20) {
+    if move is some(key) { player.press(key.bytes) } else { player.wait(1s) }
+    var bidder = Player { app: player.app, session: ui.Session.new((80, 24)) }
+    bidder.session.advance(1h)
+    bidder.press(" ")
+    paid = player.app.game.week.shop.purse - bidder.app.game.week.shop.purse
+    expect player.number_after("SPACE buys at £") == if paid > 0 { paid } else { none }
+  }
+}
