@@ -35,6 +35,8 @@
   the higher limit wins, and then the seat further left.
 - A bid above the purse is refused. The clock runs on, and the room doesn't notice.
 - Space goes by what's on the screen, so it overrides an S or a P that hasn't been drawn yet.
+- While paused, the clock says "Paused at £50" in place of "SPACE buys at £50". Its other words, such as
+  "Opening at" and "over your purse", are still true then, and stay.
 - The game waits while the terminal is too small to show the hall.
 - Every shop gets up to two new orders a morning, and has at most three. They're due that day or the
   next, and at least one of that morning's crates suits each. A missed order only loses what's unpaid.

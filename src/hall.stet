@@ -126,7 +126,8 @@ fn offer(game: Game) {
     verdict([run("£{price} is over your purse", style)], "You have £{week.shop.purse}")
   } else {
     gain = worth(week) - price
-    ui.label("SPACE buys at £{price}", style: look.strong, align: :center)
+    headline = if game.is_paused { "Paused at £{price}" } else { "SPACE buys at £{price}" }
+    ui.label(headline, style: look.strong, align: :center)
     text = if gain < 0 { "You'd lose £{-gain}" } else { "You'd make £{gain}" }
     ui.label(text, style: look.gain_style(gain), align: :center)
   }
