@@ -1,14 +1,5 @@
 # Notes
 
-## Open questions about the spec
-- "Finish ahead" could mean ahead of your opening purse or ahead of the rivals. The last screen
-  answers both: it gives your profit, and ranks all five buyers by profit.
-- The recap has to give true reasons, and budgets and orders are hidden. So they're hidden while the
-  auction runs, and the recap gives away as much of them as explains that morning's bids.
-- Do faces give away too much of a budget? A rival who leans in and then shrugs at the sale may be out
-  of money, since with more it would have "just missed it". Hiding that means dropping the faces for
-  near misses.
-
 ## Rules that must always hold
 1. The first bid wins the crate, at the price that's on the screen at that moment.
 2. Nobody overspends: a rival stays within the morning's budget, and I stay within my purse.
@@ -45,6 +36,8 @@
   purse, and a rival never bids more than a crate is worth to it.
 - A near miss is losing a crate with a limit within a fifth of its price. A rival who sat out has none.
 - A rival who's running short doesn't wait out a broke player.
+- Budgets and orders are hidden while the auction runs. The recap may reveal whatever explains that
+  morning's bids.
 - The recap's main reason is a lack of money if that held the rival back, and otherwise the largest
   step apart from the usual margin. It's never a rise that the crate's worth took back in full.
   But for a rival who sat out, or would take the opening price, it's the step that last put its limit
@@ -55,6 +48,8 @@
   value of what they won. If they pay more than the guess, it supposes that they have as much again.
   The player seems broke when the guess is under three quarters of a crate's going price.
 - Faces hint at tactics and near misses, and have no look for being out of money. Tobias's shows
-  nothing until he wins.
+  nothing until he wins. Guessing at a budget from them is part of the game.
+- "Finish ahead" is both profit and rank: the last screen gives your profit, and ranks all five buyers
+  by theirs.
 - Fish that's left after Sunday is worthless. The player wins a tie in the standings.
 - N on the last screen starts the week with the next seed. After 4294967295 comes 0.
