@@ -37,9 +37,9 @@ make of it. If it's low they wait you out, even if they're wrong.
   nothing. The clock never passes a rival's limit, and stops for good at a sale. A rival who wins had
   the highest limit, and pays the clock's price. It's only tested that each beat takes off one pound,
   and that the price you pay is the last one that was sent to the terminal.
-- **Only Enter leaves a lot.** No beat of the clock, bid or other key takes the hall to another lot or
-  out to the recap, so no wait and no number of Spaces buys any other crate. That Enter does move on
-  is only tested.
+- **Only Enter leaves a lot.** No beat of the clock, bid or other key takes the hall off the lot that it
+  last drew, so no wait and no number of Spaces buys any other crate. That Enter does move on is only
+  tested.
 - **Nobody overspends.** The lots that a rival wins never cost more than its morning's budget, and
   its purse always covers what's left of that. You never pay more than your purse.
 - **Only a bid takes your money,** and only Space bids. No other key or beat of the clock touches
