@@ -5,15 +5,18 @@
 2. Nobody overspends: a rival stays within the morning's budget, and I stay within my purse.
    Only a bid of mine takes money from it.
 3. Rivals can't peek. They know their own needs and what the whole room has seen, and never my
-   purse or my orders.
+   purse or my orders. My offers, choices and hearts never change what a rival does, except through
+   my bids.
 4. The recap tells the truth: the reasons that it gives are the ones that set each rival's price.
 5. Rivals change tactics after every lot. They jump earlier when they're running short, and wait
    me out when I seem broke.
 6. Every kilo that I win is sold, kept on ice or spoiled, and I'm paid for all that's sold.
 7. Without an Enter from me, the hall never leaves the lot that it's on, so no wait and no number of
    Spaces buys any other crate.
-8. Going back to the recap, however often, changes nobody's money, fish or orders, and nothing in the
-   rest of the week.
+8. Going back to the recap, however often, changes nobody's money, fish, orders or hearts, and
+   nothing in the rest of the week.
+9. I owe only the orders that I took, on just the terms shown, and never more than three at once.
+10. Hearts change only when an order that I took is filled or missed, and once for each order.
 
 ## Other rules that a player would notice
 - A crate is on show for 3 seconds, and can't be bought until the clock starts. The clock then takes
@@ -29,10 +32,29 @@
 - While paused, the clock says "Paused at £50" in place of "SPACE buys at £50". Its other words, such as
   "Opening at" and "over your purse", are still true then, and stay.
 - The game waits while the terminal is too small to show the hall.
-- Every shop gets up to two new orders a morning, and has at most three. They're due that day or the
-  next, and at least one of that morning's crates suits each. A missed order only loses what's unpaid.
+- Every morning, each of the player's four restaurants that has a heart and no open order makes one
+  offer, even if three orders are open and it can't be taken. No two offers, nor an offer and an open
+  order, share a species.
+- Offers and rivals' orders are due that day or the next, and at least one of that morning's crates
+  suits each.
+- An offer's bonus is 5% of kilos times rate for each heart, rounded down once. It's fixed when the
+  offer is made.
+- A mark that would make a fourth order is refused, and the reason stays until the next digit. The
+  digit of a restaurant that has no offer marks nothing.
+- On the page of offers, Enter does nothing while none is marked, unless none can be taken. X always
+  goes in with none. The digits and X do nothing on other screens or while paused.
+- Keys that are typed ahead count on that page too, so a digit and an Enter pressed blind take an offer.
+- An offer's "on ice" is all the kilos that suit it, even if that's more than it asks for.
+- A restaurant starts each week with 3 hearts. At the day's trade, a filled order gains one, up to 5,
+  and one that's short on its due day loses two, down to 0. At 0 it makes no more offers that week.
+- The hall's "on ice" for the species on the clock counts every freshness. Its "last sale" is to any
+  buyer, and is the lot on the clock once that's sold. A withdrawn crate isn't a sale.
+- "Last chance" shows from when the crate goes on show until it's sold or withdrawn, even if the crate
+  is too small to fill the order, or too dear.
 - Restaurants get the oldest fish that they accept, and the counter sells the freshest.
-- Rivals' shops follow the same rules as the player's. Each morning's budget is drawn from the rival's
+- Rivals have no offers or hearts. Each is handed up to two new orders a morning, has at most three,
+  and loses only what's unpaid if it misses one.
+- Rivals' shops trade by the same rules as the player's. Each morning's budget is drawn from the rival's
   purse, and a rival never bids more than a crate is worth to it.
 - A near miss is losing a crate with a limit within a fifth of its price. A rival who sat out has none.
 - A rival who's running short doesn't wait out a broke player.
