@@ -1,7 +1,7 @@
 // One morning's sale. The player's shop is deliberately not in here: all that an auction ever hears
 // from the player is a winning bid, so its rivals have nothing to peek at.
 import ./calendar { Day }
-import ./fish { Crate }
+import ./fish { Crate, Species }
 import ./lot { Lot }
 import ./rival { Rival }
 import ./room { Buyer, Room, Sale }
@@ -75,6 +75,11 @@ pub fn Auction.is_over(self) -> Bool { not @lot.is_open() and @to_come.is_empty(
 
 // The lots so far, including the one on the clock.
 pub fn Auction.lots(self) -> List<Lot> { @earlier + [@lot] }
+
+// The latest lot of this species that anyone has bought this morning.
+pub fn Auction.last_sale(self, species: Species) -> Lot? {
+  @lots().last_where(lot => lot.crate.species == species and @buyer(lot) is not none)
+}
 
 pub fn Auction.buyer(self, lot: Lot) -> Buyer? {
   claim if lot.outcome is some(:won_by_rival(seat)) { result == :rival(@rivals[seat].who) }

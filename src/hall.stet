@@ -19,6 +19,7 @@ pub fn show(game: Game) {
     lots_panel(game.week)
   })
 
+  species_row(game.week)
   ui.row(
     height: :fit,
     () => for seat in 0..game.week.auction.rivals.size { rival_panel(game, seat) },
@@ -150,6 +151,22 @@ pub fn crate_row(shop: Shop, crate: Crate) -> List<tui.Run> {
   ]
 }
 
+// What the player would otherwise have to remember about the species on the clock.
+fn species_row(week: Week) {
+  species = week.auction.lot.crate.species
+  held_kg = total_kg(week.shop.stock.filter(crate => crate.species == species))
+  sale = if week.auction.last_sale(species) is some(lot) {
+    "last sale {lot.crate.kg} kg {lot.crate.freshness.name}, £{lot.price}"
+  } else {
+    "no sale yet today"
+  }
+
+  line([
+    run(" {species.title}: ", look.strong),
+    run("{held_kg} kg on ice · counter limit {week.day().scale(species.counter_kg)} kg · {sale}"),
+  ])
+}
+
 fn rival_panel(game: Game, seat: Size) {
   auction = game.week.auction
   rival = auction.rivals[seat]
@@ -176,13 +193,16 @@ fn portrait_row(drawing: Str, style: Style, take note: tui.Run) {
   line([run(" {drawing}  ", style), run(note.text.pad_end(10), note.style)], :center)
 }
 
+// These have no borders, since the hall has no row to spare on the smallest screen.
 pub fn shop_row(week: Week) {
-  ui.row(height: :fixed(harbor.max_open_orders + 2), () => {
-    ui.panel("Your orders", width: :fill, border_style: look.frame, () => {
+  ui.row(height: :fixed(harbor.max_open_orders + 1), () => {
+    ui.column(width: :fill, padding: (1, 0), () => {
+      ui.label("Your orders", style: look.frame)
       for order in week.shop.orders { order_row(week.shop, order, week.day()) }
     })
 
-    ui.panel("Your shop", width: :fixed(24), padding: (1, 0), border_style: look.frame, () => {
+    ui.column(width: :fixed(24), padding: (2, 0), () => {
+      ui.label("Your shop", style: look.frame)
       line([run("Purse       "), run("£{week.shop.purse}", look.notice)])
       ui.label("They guess  £{week.auction.room.purse_guess}", style: look.quiet)
       ui.label("On ice      {total_kg(week.shop.stock)} kg")

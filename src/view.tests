@@ -1,5 +1,6 @@
 // These play the game through its real view, on a Session in place of a terminal.
 import ./calendar { Day }
+import ./fish { Species }
 import ./pixels
 import ./week { Seed }
 
@@ -594,4 +595,43 @@ test "the clock offers a price just when Space would pay it" (seed: Seed, moves:
     paid = player.app.game.week.shop.purse - bidder.app.game.week.shop.purse
     expect player.number_after("SPACE buys at £") == if paid > 0 { paid } else { none }
   }
+}
+
+test "the hall recalls the ice, the counter's limit and the last sale of the species on the clock" {
+  var player = in_the_hall(21)
+  player.press("\r")
+  expect player.shows("Cod: 0 kg on ice · counter limit 5 kg · no sale yet today")
+  player.press(" ")
+  expect player.shows("Cod: 7 kg on ice · counter limit 5 kg · last sale 7 kg tired, £50")
+  player.press("\r")
+  expect player.shows("Crab: 0 kg on ice · counter limit 3 kg · no sale yet today")
+  player.press("s\rs\r")
+  expect player.shows("Lot 4 of 10") and player.shows("Prime, keeps 4 days")
+  expect player.shows("Cod: 7 kg on ice · counter limit 5 kg · last sale 7 kg tired, £50")
+}
+
+test "the last sale is this morning's latest, and is never a crate that was withdrawn" {
+  var player = in_the_hall(1), sales = Map<Species, Text>(), withdrawn = 0
+  while player.app.game.scene != :week_over {
+    if player.app.game.scene == :briefing { sales = Map() }
+    if player.app.game.scene == :showing {
+      week = player.app.game.week
+      crate = week.auction.lot.crate
+      limit = crate.species.counter_kg * week.day().trade_percent / 100
+      expect player.shows("limit {limit} kg · {sales.get(crate.species) else "no sale yet"}")
+      player.press("s")
+      if player.shows("Withdrawn at") {
+        withdrawn += 1
+      } else {
+        price = player.app.game.week.auction.lot.price
+        sales[crate.species] = "last sale {crate.kg} kg {crate.freshness.name}, £{price}"
+      }
+
+      expect player.shows("limit {limit} kg · {sales.get(crate.species) else "no sale yet"}")
+    }
+
+    player.press("\r")
+  }
+
+  expect withdrawn > 0
 }
