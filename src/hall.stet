@@ -36,7 +36,7 @@ fn appraisal(week: Week) -> shop.Outlook? {
 fn crate_panel(week: Week) {
   crate = week.auction.lot.crate
   title = "Lot {week.auction.earlier.size + 1} of {week.weather.lots}"
-  ui.panel(title, width: :weighted(30), border_style: look.frame, () => {
+  ui.panel(title, width: :weighted(29), border_style: look.frame, () => {
     ui.label(
       "{crate.species.title.upper_ascii()}, {crate.kg} kg",
       style: look.strong,
@@ -69,9 +69,11 @@ fn prospects(crate: Crate, outlook: shop.Outlook) -> Text {
 fn clock_panel(game: Game) {
   week = game.week
   lot = week.auction.lot
-  ui.panel("The clock", width: :weighted(26), border_style: look.frame, () => {
+  ui.panel("The clock", width: :weighted(27), border_style: look.frame, () => {
     ui.canvas((edit frame) => pixels.draw_number(edit frame, lot.price, price_color(game)))
-    ui.canvas(height: :fixed(2), (edit frame) => draw_gauge(edit frame, game))
+    warning = week.last_chance().map(order => "Last chance: {order.restaurant}")
+    ui.label(warning else "", style: look.bad, align: :center)
+    ui.canvas(height: :fixed(1), (edit frame) => draw_gauge(edit frame, game))
     match lot.outcome {
       none => offer(game)
       some(:withdrawn) => verdict([run("Withdrawn at £{lot.price}")], "No bids.")
@@ -108,7 +110,7 @@ fn draw_gauge(edit frame: Frame, game: Game) {
   for cell in 0..cells {
     price = lot.reserve + (lot.opening - lot.reserve) * (cell + 1) / cells
     style = if price <= good_price { look.good } else { Style { dim: price > lot.price } }
-    frame.put(1 + cell, 1, if price <= lot.price { "━" } else { "·" }, style)
+    frame.put(1 + cell, 0, if price <= lot.price { "━" } else { "·" }, style)
   }
 }
 

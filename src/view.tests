@@ -635,3 +635,17 @@ test "the last sale is this morning's latest, and is never a crate that was with
 
   expect withdrawn > 0
 }
+
+test "the last lot that suits today's order names its restaurant, until the hammer falls" {
+  var player = in_the_hall(21)
+  for _ in 1..9 {
+    expect not player.shows("Last chance")
+    player.press("s\r")
+  }
+
+  expect player.shows("TURBOT, 4 kg") and player.shows("Last chance: Grand Hotel")
+  player.press("\r")
+  expect player.app.game.scene == :bidding and player.shows("Last chance: Grand Hotel")
+  player.press("s")
+  expect not player.shows("Last chance")
+}

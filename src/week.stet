@@ -7,7 +7,7 @@ import ./harbor { Weather }
 import ./persona { Persona }
 import ./rival { Rival }
 import ./room { Buyer, Room }
-import ./shop { Shop, Takings, after_trading }
+import ./shop { Order, Shop, Takings, after_trading }
 
 const max_seed = 4_294_967_295
 
@@ -143,6 +143,17 @@ pub fn Week.next_morning(self) -> Week? {
   }
 
   dawn(@seed, try @day().next(), @shop, @auction.rivals, @auction.room)
+}
+
+// An order that's due today and still short, if the open lot is the morning's last that suits it.
+pub fn Week.last_chance(self) -> read Order? {
+  if not @auction.lot.is_open() { return none }
+  @shop.orders.first_where(order => {
+    order.due == @day()
+      and @shop.shortfall(order) > 0
+      and order.accepts(@auction.lot.crate)
+      and not @auction.to_come.any(crate => order.accepts(crate))
+  })
 }
 
 // What the player has paid this morning.

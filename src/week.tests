@@ -1,4 +1,4 @@
-import ./fish { percent_of }
+import ./fish { Freshness, percent_of }
 import ./lot { Lot }
 import ./shop { Order }
 import ./tactics { Reason }
@@ -217,4 +217,42 @@ test "hardly any lot is snatched in the clock's first second" {
 
   snatched = lots.count(lot => (lot.opening - lot.price) * 10 < lot.opening - lot.reserve)
   expect snatched * 100 / lots.size < 3
+}
+
+// This morning's only crab is lot 2, which is 7 kg of prime, and lot 3, which is 4 kg of tired.
+fn with_order_for_crab(freshness: Freshness, due: Day) -> Week {
+  var week = Week.new(21)
+  week.shop = Shop.new(200)
+  week.shop.take_order(Order {
+    restaurant: "Salt & Rye",
+    species: :crab,
+    kg: 4,
+    freshness,
+    pounds_per_kg: 9,
+    bonus: 5,
+    due,
+  })
+
+  week
+}
+
+// The numbers of the lots that are a last chance, for a player who buys just the one numbered here.
+fn last_chances(freshness: Freshness, due: Day, bought: Int?) -> List<Int> {
+  var week = with_order_for_crab(freshness, due), numbers = List<Int>()
+  for number in 1..=10 {
+    if week.last_chance()?.restaurant == "Salt & Rye" { numbers.push(number) }
+    if number == bought { expect week.bid() } else { week.run_clock() }
+    expect week.last_chance() is none
+    if number < 10 { week.next_lot() }
+  }
+
+  numbers
+}
+
+test last_chances {
+  :tired, :monday, none  => [3]
+  :tired, :monday, 2     => []
+  :fair, :monday, none   => [2]
+  :tired, :tuesday, none => []
+  :fair, :tuesday, none  => []
 }
