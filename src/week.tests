@@ -256,3 +256,21 @@ test last_chances {
   :tired, :tuesday, none => []
   :fair, :tuesday, none  => []
 }
+
+// The rivals' profits, in the order that they sit, against a player who buys one lot a morning.
+fn profits_against_blind_bids(seed: Seed) -> List<Int> {
+  var week = Week.new(seed)
+  week.shop = Shop.new(3000)
+  loop {
+    week.play_blindly(Int(week.day()))
+    week = week.next_morning() else return week.auction.rivals.map(rival => rival.shop.profit())
+  }
+}
+
+// Players pass seeds on, so a change mustn't disturb the random numbers of the harbor or the
+// rivals.
+test profits_against_blind_bids {
+  1             => [465, 429, 380, 341]
+  21            => [293, 386, 460, 317]
+  4_294_967_295 => [440, 441, 542, 463]
+}
