@@ -58,27 +58,38 @@ pub fn land(edit rng: Rng, day: Day) -> Landing {
   Landing { weather, crates }
 }
 
-// Restaurants ask for what they've heard is in, so at least one of today's crates suits each new
-// order. A shop never has two orders for one species, or from one restaurant.
+// A shop never has two orders for one species, or from one restaurant.
 pub fn place_orders(edit rng: Rng, edit shop: Shop, day: Day, crates: [Crate]) {
   claim shop.holds_same_as(old shop)
 
   for _ in 0..min(new_orders_a_day, max_open_orders - shop.orders.size) {
-    unordered = crates.filter(crate => shop.orders.all(order => order.species != crate.species))
     callers = restaurants.filter(name => shop.orders.all(order => order.restaurant != name))
-    sample = pick(edit rng, unordered)
-    kg = vary(edit rng, sample.kg, 60, 115)
-    pounds_per_kg = 1 + vary(edit rng, sample.price_per_kg(), 115, 145)
-    can_wait = rng.chance(0.5)
-    shop.take_order(Order {
-      restaurant: pick(edit rng, callers),
-      species: sample.species,
-      kg,
-      freshness: pick(edit rng, Freshness.all[..=Int(sample.freshness)]),
-      pounds_per_kg,
-      bonus: vary(edit rng, kg * pounds_per_kg, 10, 25),
-      due: if can_wait and day.next() is some(tomorrow) { tomorrow } else { day },
-    })
+    shop.take_order(draw_order(edit rng, day, crates, shop.orders, callers))
+  }
+}
+
+// An order from one of the callers, for a species that none of the others is for. Restaurants ask
+// for what they've heard is in, so at least one of today's crates suits it.
+pub fn draw_order(
+  edit rng: Rng,
+  day: Day,
+  crates: [Crate],
+  others: [Order],
+  callers: [Text],
+) -> Order {
+  unordered = crates.filter(crate => others.all(order => order.species != crate.species))
+  sample = pick(edit rng, unordered)
+  kg = vary(edit rng, sample.kg, 60, 115)
+  pounds_per_kg = 1 + vary(edit rng, sample.price_per_kg(), 115, 145)
+  can_wait = rng.chance(0.5)
+  Order {
+    restaurant: pick(edit rng, callers),
+    species: sample.species,
+    kg,
+    freshness: pick(edit rng, Freshness.all[..=Int(sample.freshness)]),
+    pounds_per_kg,
+    bonus: vary(edit rng, kg * pounds_per_kg, 10, 25),
+    due: if can_wait and day.next() is some(tomorrow) { tomorrow } else { day },
   }
 }
 

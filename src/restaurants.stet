@@ -1,0 +1,54 @@
+// The four restaurants that the player deals with, their hearts and their offers.
+import random { Rng }
+import ./calendar { Day }
+import ./fish { Crate, Kilos, Pounds, percent_of }
+import ./harbor
+import ./shop { Order }
+
+pub const max_hearts = 5
+pub const opening_hearts = 3
+pub const bonus_percent_a_heart = 5
+
+// They're numbered from 1, in this order.
+pub table Restaurant | title: Str {
+  grand_hotel        | "Grand Hotel"
+  salt_and_rye       | "Salt & Rye"
+  chez_odile         | "Chez Odile"
+  net_loft           | "The Net Loft"
+}
+
+pub fn Restaurant.placed(self, order: Order) -> Bool { order.restaurant == @title }
+
+pub type Hearts = Int where 0 <= it <= max_hearts
+
+// Each restaurant's hearts, at its position.
+pub type Goodwill = [Hearts; 4]
+
+// `order` is what the player would owe by taking the offer.
+pub data Offer { order: Order, is_marked: Bool = false }
+
+// One offer from each restaurant that has a heart and none of the open orders.
+pub fn make_offers(
+  edit rng: Rng,
+  day: Day,
+  crates: [Crate],
+  open: [Order],
+  goodwill: Goodwill,
+) -> List<Offer> {
+  var offers = List<Offer>()
+  for who in Restaurant.all {
+    hearts = goodwill[Int(who)]
+    if hearts == 0 or open.any(order => who.placed(order)) { continue }
+    others = open + offers.map(offer => offer.order)
+    order = harbor.draw_order(edit rng, day, crates, others, [who.title])
+    offers.push(Offer {
+      order: Order { ..order, bonus: bonus(order.kg, order.pounds_per_kg, hearts) },
+    })
+  }
+
+  offers
+}
+
+fn bonus(kg: Kilos, pounds_per_kg: Pounds, hearts: Hearts) -> Pounds {
+  percent_of(kg * pounds_per_kg, bonus_percent_a_heart * hearts)
+}
