@@ -31,7 +31,7 @@ test "no mashing of keys breaks a morning, or pays a price that wasn't drawn" (
 
 test "a bid overrides a pass or a pause that hasn't been drawn yet" {
   var app = App.new(3)
-  for _ in 0..3 { app.handle(:proceed, 1s) }
+  for input in [Input.proceed, :proceed, :decline, :proceed] { app.handle(input, 1s) }
   app.handle(each(Input.pass, :pause), 2s)
   was_drawn = each(true, false)
   app.bid(if was_drawn { 3s } else { 2s })

@@ -1,4 +1,5 @@
 // Which scene of the week the player is in, and what each input does there. It also sets the pace.
+import ./restaurants { Restaurant }
 import ./shop { after_trading }
 import ./week { Seed, Week }
 
@@ -10,6 +11,7 @@ const fall_time = 10s
 pub type Scene =
   | welcome
   | briefing
+  | offers
   // The crate is on show, and the clock hasn't started.
   | showing
   | bidding
@@ -22,7 +24,18 @@ pub type Scene =
   | week_over
 
 // A bid isn't one of these, since it has to be matched to what was on the screen. See `App.bid`.
-pub type Input = beat | proceed | pass | pause | previous | next | ask_why | reread | play_again
+pub type Input =
+  | beat
+  | proceed
+  | mark(Restaurant)
+  | decline
+  | pass
+  | pause
+  | previous
+  | next
+  | ask_why
+  | reread
+  | play_again
 
 pub type Game {
   pub readonly week: Week,
@@ -30,10 +43,12 @@ pub type Game {
   pub readonly is_paused: Bool = false,
   // Whether the player has tried to bid more than their purse for this lot.
   pub readonly was_refused: Bool = false,
+  // The restaurant whose offer the player has just tried to mark, with no room for it.
+  pub readonly refused_mark: Restaurant? = none,
 }
   // The scene agrees with the week, which keeps a morning's steps in order.
   claim match @scene {
-    :welcome | :briefing | :showing | :bidding =>
+    :welcome | :briefing | :offers | :showing | :bidding =>
       @week.auction.lot.is_open() and @week.takings is none
     :sold => not @week.auction.lot.is_open() and @week.takings is none
     :recap(_) | :reasons(_) | :takings => @week.auction.is_over() and @week.takings is not none
@@ -67,11 +82,16 @@ pub fn Game.beat_time(self) -> Duration? {
   match @scene {
     :showing => showing_time
     :bidding => fall_time / (lot.opening - lot.reserve + 1)
-    :welcome | :briefing | :sold | :recap(_) | :reasons(_) | :takings | :week_over => none
+    :welcome | :briefing | :offers | :sold | :recap(_) | :reasons(_) | :takings | :week_over => none
   }
 }
 
 pub fn Game.is_taking_bids(self) -> Bool { @scene == :bidding and not @is_paused }
+
+// Enter waits for a mark, so that a stray one can't lose an offer that could have been taken.
+pub fn Game.is_waiting_for_mark(self) -> Bool {
+  @scene == :offers and @week.can_take_an_offer() and @week.marked_count() == 0
+}
 
 // Returns whether the player won the lot.
 pub fn Game.bid(edit self) -> Bool {
@@ -130,7 +150,10 @@ pub fn Game.handle(edit self, input: Input) {
   if @is_paused { return }
   match (@scene, input) {
     (:welcome, :proceed) => @scene = :briefing
-    (:briefing, :proceed) => @scene = :showing
+    (:briefing, :proceed) => @scene = :offers
+    (:offers, :mark(who)) => @refused_mark = if @week.toggle_mark(who) { none } else { who }
+    (:offers, :proceed) if not @is_waiting_for_mark() => @enter_hall(takes_marked: true)
+    (:offers, :decline) => @enter_hall(takes_marked: false)
     (:showing, :beat | :proceed) => @scene = :bidding
     (:bidding, :beat) => @tick()
     (:showing | :bidding, :pass) => @sit_out()
@@ -150,6 +173,13 @@ pub fn Game.handle(edit self, input: Input) {
 // The list of lots wraps around.
 fn Game.neighbor(self, lot: Size, input: Input) -> Size {
   (if input == :next { lot + 1 } else { lot - 1 }).floor_mod(@week.auction.lots().size)
+}
+
+fn Game.enter_hall(edit self, takes_marked: Bool) {
+  proved require @scene == :offers
+
+  if takes_marked { @week.take_marked_offers() } else { @week.drop_offers() }
+  (@scene, @refused_mark) = (:showing, none)
 }
 
 fn Game.tick(edit self) {

@@ -1,7 +1,7 @@
 // These inputs begin once the first crate is on show.
 fn after(inputs: [Input]) -> Game {
   var game = Game.new(3)
-  while game.scene != :showing { game.handle(:proceed) }
+  for input in [Input.proceed, :proceed, :decline] { game.handle(input) }
   for input in inputs { game.handle(input) }
   game
 }

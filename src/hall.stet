@@ -215,12 +215,11 @@ pub fn shop_row(week: Week) {
 fn order_row(shop: Shop, order: Order, today: Day) {
   held_kg = order.kg - shop.shortfall(order)
   style = if held_kg == order.kg { look.good } else { look.strong }
-  is_due = order.due == today
   line([
     run(order.restaurant.pad_end(13)),
     run("{order.species.title.pad_end(8)} {"{held_kg}/{order.kg}kg".pad_start(7)} ", style),
     look.pips(order.freshness),
     run("£{order.pounds_per_kg}/kg".pad_start(7) + " +£{order.bonus}".pad_end(7)),
-    run(if is_due { "today" } else { "by {order.due.title[..3]}" }, Style { dim: not is_due }),
+    look.deadline(order.due, today),
   ])
 }

@@ -1,8 +1,10 @@
 // The colors and scraps of wording that the screens share.
 import extra/term_ui as ui
 import extra/tui { Color, Run, Style }
+import ./calendar { Day }
 import ./fish { Crate, Freshness }
 import ./persona { Persona }
+import ./restaurants { Hearts, max_hearts }
 import ./room { Buyer }
 
 pub const plain = Style {}
@@ -55,6 +57,14 @@ pub fn pips(freshness: Freshness) -> Run {
   run("●".repeat(freshness.days) + "○".repeat(Freshness.prime.days - freshness.days), Style {
     color,
   })
+}
+
+pub fn deadline(due: Day, today: Day) -> Run {
+  if due == today { run("today") } else { run("by {due.title[..3]}", quiet) }
+}
+
+pub fn hearts(count: Hearts) -> Run {
+  run("♥".repeat(count) + "♡".repeat(max_hearts - count), Style { color: :red })
 }
 
 // The species and weight, padded so that crates line up in a list.

@@ -47,7 +47,7 @@ fn last_drawn(text: Str) -> Int? {
 test "the real event loop sells at the price that it drew last" {
   run_as_written()
   Env.arguments = ["--seed", "3"]
-  Stdin.after(1s, "\r\r\r")
+  Stdin.after(1s, "\r\rx\r")
 
   // This crate's price first drops after about 178 ms, so one of these lands on the drop itself.
   Stdin.after(1s + 1ms * each(174..184), " ")

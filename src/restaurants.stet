@@ -9,12 +9,12 @@ pub const max_hearts = 5
 pub const opening_hearts = 3
 pub const bonus_percent_a_heart = 5
 
-// They're numbered from 1, in this order.
-pub table Restaurant | title: Str {
-  grand_hotel        | "Grand Hotel"
-  salt_and_rye       | "Salt & Rye"
-  chez_odile         | "Chez Odile"
-  net_loft           | "The Net Loft"
+// `key` is the restaurant's number, which marks its offer.
+pub table Restaurant | title: Str     | key: Char {
+  grand_hotel        | "Grand Hotel"  | '1'
+  salt_and_rye       | "Salt & Rye"   | '2'
+  chez_odile         | "Chez Odile"   | '3'
+  net_loft           | "The Net Loft" | '4'
 }
 
 pub fn Restaurant.placed(self, order: Order) -> Bool { order.restaurant == @title }

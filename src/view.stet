@@ -5,9 +5,11 @@ import ./app { App }
 import ./game { Game }
 import ./hall
 import ./look { run }
+import ./offers
 import ./pages
 import ./quay
 import ./recap
+import ./restaurants { Restaurant }
 import ./week { Week }
 
 const min_columns = 80
@@ -55,6 +57,11 @@ fn read_keys(edit app: App) {
   now = ui.elapsed()
   if ui.is_pressed(:char(' ')) { app.bid(now) }
   if ui.is_pressed(:enter) { app.handle(:proceed, now) }
+  for who in Restaurant.all {
+    if ui.is_pressed(:char(who.key)) { app.handle(:mark(who), now) }
+  }
+
+  if is_letter('x') { app.handle(:decline, now) }
   if is_letter('s') { app.handle(:pass, now) }
   if ui.is_pressed(:up) or ui.is_pressed(:left) { app.handle(:previous, now) }
   if ui.is_pressed(:down) or ui.is_pressed(:right) { app.handle(:next, now) }
@@ -87,6 +94,7 @@ fn draw(game: Game, rows: Size) {
   match game.scene {
     :welcome => pages.welcome(game.week)
     :briefing => pages.briefing(game.week)
+    :offers => offers.show(game)
     :showing | :bidding | :sold => hall.show(game)
     :recap(lot) => recap.show_lots(game.week.auction, lot)
     :reasons(lot) => recap.show_reasons(game.week.auction, lot)
@@ -126,7 +134,14 @@ fn key_help(game: Game) -> List<(Str, Str)> {
 
   keys: List<(Str, Str)> = match game.scene {
     :welcome => [("Enter", "begin")]
-    :briefing => [("Enter", "into the hall")]
+    :briefing => [("Enter", "see the offers")]
+    :offers if game.is_waiting_for_mark() => [("1-4", "mark or unmark"), ("X", "take none")]
+    :offers if game.week.can_take_an_offer() => [
+      ("1-4", "mark or unmark"),
+      ("Enter", "take the marked offers"),
+      ("X", "take none"),
+    ]
+    :offers => [("Enter", "into the hall")]
     :showing => [("Enter", "start the clock"), ("S", "sit this one out"), ("P", "pause")]
     :bidding => [("Space", "BUY"), ("S", "sit this one out"), ("P", "pause")]
     :sold => [("Enter", "move on"), ("P", "pause")]

@@ -36,9 +36,20 @@ fn Player.number_after(self, text: Str) -> Int? {
 const digits = ascii_set("0123456789")
 const not_digits = ascii_set_where(byte => not byte.is_digit())
 
-fn in_the_hall(seed: Seed, size: (Int, Int) = (80, 24)) -> Player {
+// Presses Enter. On the page of offers, it first marks all that it can.
+fn Player.move_on(edit self) {
+  @press(if @app.game.scene == :offers { "1234\r" } else { "\r" })
+}
+
+fn at_the_offers(seed: Seed, size: (Int, Int) = (80, 24)) -> Player {
   var player = Player { app: App.new(seed), session: ui.Session.new(size) }
   player.press("\r\r")
+  player
+}
+
+fn in_the_hall(seed: Seed, size: (Int, Int) = (80, 24)) -> Player {
+  var player = at_the_offers(seed, size)
+  player.move_on()
   player
 }
 
@@ -284,7 +295,7 @@ test "a whole week fits the screen, and ends with the standings" {
       if game.week.auction.earlier.size % 3 == 0 { player.press(" ") }
       player.press("s")
     } else {
-      player.press("\r")
+      player.move_on()
     }
   }
 
@@ -332,7 +343,7 @@ test "nothing is cut off on the smallest screen, in any week" (seed: Seed, perce
       player.press("w")
     }
 
-    if player.app.game.scene == :bidding { player.bid_at(percent) } else { player.press("\r") }
+    if player.app.game.scene == :bidding { player.bid_at(percent) } else { player.move_on() }
   }
 
   week = player.app.game.week
@@ -347,7 +358,7 @@ test "every day's accounts add up on the screen, and list just what spoiled" {
   for _ in 0..7 {
     purse = player.app.game.week.shop.purse
     while player.app.game.scene != :takings {
-      if player.app.game.scene == :bidding { player.bid_at(80) } else { player.press("\r") }
+      if player.app.game.scene == :bidding { player.bid_at(80) } else { player.move_on() }
     }
 
     // These are the rows of the left panel.
@@ -372,9 +383,9 @@ test "every day's accounts add up on the screen, and list just what spoiled" {
 
 test "the week after the highest seed can be played again too" {
   var player = in_the_hall(4_294_967_295)
-  player.press("s\r".repeat(120))
+  player.press("xs\r".repeat(120))
   player.press("n")
-  player.press("s\r".repeat(120))
+  player.press("xs\r".repeat(120))
   expect player.number_after("use --seed ") == 0
 }
 
@@ -433,7 +444,7 @@ test "every finished lot waits for Enter, whether it was sold or withdrawn" {
       if player.shows("Withdrawn at") { withdrawn += 1 }
     }
 
-    player.press("\r")
+    player.move_on()
   }
 
   expect withdrawn > 0
@@ -483,6 +494,11 @@ table Key | bytes: Str {
   r       | "r"
   s       | "s"
   w       | "w"
+  x       | "x"
+  one     | "1"
+  two     | "2"
+  three   | "3"
+  four    | "4"
 }
 
 test "no keys lose the recap before bed, or change the week" (
@@ -492,6 +508,7 @@ test "no keys lose the recap before bed, or change the week" (
 ) {
   var player = in_the_hall(seed)
   while player.app.game.week.day() != day or player.app.game.week.takings is none {
+    player.app.handle(:decline, 0s)
     player.app.handle(:pass, 0s)
     player.app.handle(:proceed, 0s)
   }
@@ -542,8 +559,8 @@ test "going back to the recap changes neither the day's accounts nor the rest of
   }
 
   while direct.app.game.scene != :week_over {
-    player.press("\rs")
-    direct.press("\rs")
+    player.press("1234\rs")
+    direct.press("1234\rs")
     expect player.screen == direct.screen and player.app.game == direct.app.game
   }
 }
@@ -561,8 +578,19 @@ test "R does nothing on any other screen" {
   var player = Player { app: App.new(21), session: ui.Session.new((80, 24)) }
   player.draw()
 
-  // The welcome, the briefing, the hall's three scenes, the recap's two, and the last screen.
-  for keys in ["", "\r", "\r", "\r", "s", "\rs".repeat(9) + "\r\x1b[B", "w", "s\r".repeat(120)] {
+  // The welcome, the briefing, the offers, the hall's three scenes, the recap's two, and the last
+  // screen.
+  for keys in [
+    "",
+    "\r",
+    "\r",
+    "x",
+    "\r",
+    "s",
+    "\rs".repeat(9) + "\r\x1b[B",
+    "w",
+    "xs\r".repeat(120),
+  ] {
     player.press(keys)
     (game, screen) = (player.app.game, player.screen)
     player.press("r")
@@ -630,7 +658,7 @@ test "the last sale is this morning's latest, and is never a crate that was with
       expect player.shows("limit {limit} kg · {sales.get(crate.species) else "no sale yet"}")
     }
 
-    player.press("\r")
+    player.move_on()
   }
 
   expect withdrawn > 0
@@ -648,4 +676,102 @@ test "the last lot that suits today's order names its restaurant, until the hamm
   expect player.app.game.scene == :bidding and player.shows("Last chance: Grand Hotel")
   player.press("s")
   expect not player.shows("Last chance")
+}
+
+// The row that has this text, and the two below it.
+fn Player.rows_from(self, text: Str) -> Text {
+  rows = @screen.lines()
+  top = rows.find_where(row => row.contains(text)) else panic("{@screen}")
+  rows[top..].first_items(3).join("\n")
+}
+
+fn Player.marks(self) -> List<Int> { [1, 2, 3, 4].filter(number => @shows("[✓] {number} ")) }
+
+test "Enter takes the marked offers on the terms shown, and a fourth mark is refused" {
+  var player = at_the_offers(21)
+  page = player.screen
+  expect player.shows("Monday's offers") and player.number_after("purse £") == 121
+  for (who, terms) in [
+    ("1 Grand Hotel  ♥♥♥♡♡", "2 kg turbot ●○○○ £26/kg +£7 bonus, today"),
+    ("2 Salt & Rye   ♥♥♥♡♡", "4 kg crab ●○○○ £9/kg +£5 bonus, by Tue"),
+    ("3 Chez Odile   ♥♥♥♡♡", "8 kg plaice ●●○○ £5/kg +£6 bonus, by Tue"),
+    ("4 The Net Loft ♥♥♥♡♡", "6 kg cod ●○○○ £9/kg +£8 bonus, today"),
+  ] {
+    expect player.rows_from("[ ] {who}").contains(terms)
+  }
+
+  for _ in 0..5 { player.press("\r") }
+  expect player.screen == page and player.shows("Enter does nothing until you mark an offer")
+
+  player.press("1234")
+  expect player.marks() == [1, 2, 3]
+  expect player.shows("Can't mark The Net Loft: that would make more than 3 orders")
+  player.press("24")
+  expect player.marks() == [1, 3, 4] and not player.shows("Can't mark")
+
+  player.press("\r")
+  expect player.shows("Lot 1 of 10") and not player.shows("Salt & Rye")
+  expect player.shows("Grand Hotel  Turbot     0/2kg ●○○○ £26/kg +£7   today")
+  expect player.shows("Chez Odile   Plaice     0/8kg ●●○○  £5/kg +£6   by Tue")
+  expect player.shows("The Net Loft Cod        0/6kg ●○○○  £9/kg +£8   today")
+}
+
+test "X takes no offer, whatever is marked, and neither it nor a digit works while paused" {
+  var player = at_the_offers(21)
+  player.press("1p2xp")
+  expect player.shows("Monday's offers") and player.marks() == [1]
+  player.press(each("x", "X"))
+  expect player.shows("Lot 1 of 10") and player.app.game.week.shop.orders.is_empty()
+  expect not player.shows("★") and not player.shows("Grand Hotel")
+
+  player.press("\r")
+  player.press(" ")
+  expect player.shows("SOLD to you, £50")
+  player.press("\r")
+  expect player.shows("CRAB, 7 kg") and player.shows("Worth £64 to you")
+}
+
+test "the digits and X do nothing on any other screen" {
+  var player = Player { app: App.new(21), session: ui.Session.new((80, 24)) }
+
+  // The welcome, the briefing, the hall's three scenes, the recap's two, the shop and the last.
+  to_recap = "\rs".repeat(9) + "\r"
+  for keys in ["", "\r", "\r1\r", "\r", "s", to_recap, "w", "w\r", "xs\r".repeat(120)] {
+    player.press(keys)
+    (game, screen) = (player.app.game, player.screen)
+    for key in ["1", "2", "3", "4", "x", "X"] {
+      player.press(key)
+      expect player.app.game == game and player.screen == screen
+    }
+  }
+
+  expect player.shows("The week is over")
+}
+
+// Sits out every lot, from the first of the morning until the next morning's offers.
+fn Player.sit_out_until_offers(edit self) {
+  @sit_out_the_rest()
+  @press("\r\r\r\r")
+}
+
+test "open orders count toward the three, and their restaurants make no offer" {
+  var player = at_the_offers(21)
+  player.press("23\r")
+  player.sit_out_until_offers()
+  expect player.rows_from("2 Salt & Rye   ♥♥♥♡♡  Open order").contains("4 kg crab")
+  expect player.rows_from("3 Chez Odile   ♥♥♥♡♡  Open order").contains("8 kg plaice")
+  player.press("23\r")
+  expect player.shows("Tuesday's offers") and player.marks().is_empty()
+  player.press("41")
+  expect player.marks() == [4] and player.shows("Can't mark Grand Hotel")
+}
+
+test "with three orders open, the page says why no offer can be taken, and Enter goes in" {
+  var player = in_the_hall(3)
+  player.sit_out_until_offers()
+  player.press("4")
+  expect player.marks().is_empty() and player.shows("[ ] 4 The Net Loft")
+  expect player.shows("You can't take an offer: you already have 3 orders")
+  player.press("\r")
+  expect player.app.game.scene == :showing and player.app.game.week.shop.orders.size == 3
 }

@@ -5,6 +5,7 @@ import ./calendar { Day }
 import ./fish { Crate, Pounds }
 import ./harbor { Weather }
 import ./persona { Persona }
+import ./restaurants { Goodwill, Hearts, Offer, Restaurant }
 import ./rival { Rival }
 import ./room { Buyer, Room }
 import ./shop { Order, Shop, Takings, after_trading }
@@ -18,12 +19,16 @@ pub type Week {
   pub readonly seed: Seed,
   pub readonly weather: Weather,
   pub readonly shop: Shop,
+  // The restaurants' hearts as they were at dawn.
+  pub readonly goodwill: Goodwill,
+  // This morning's offers, until the player goes into the hall.
+  pub readonly offers: List<Offer>,
   pub readonly auction: Auction,
   // What the player's shop sold, once today's auction has closed.
   pub readonly takings: Takings? = none,
 }
 
-// The two weeks differ only in the player's shop and what it sold.
+// The two weeks differ only in the player's shop, what it sold, its offers and its hearts.
 pub spec fn Week.looks_like(self, other: Week) -> Bool {
   @seed == other.seed
     and @weather == other.weather
@@ -48,18 +53,26 @@ pub fn Week.new(seed: Seed) -> Week {
 }
 
 fn first_dawn(seed: Seed, take shop: Shop) -> Week {
-  dawn(seed, :monday, shop, Persona.all.map(who => Rival.new(who)), Room.new())
+  goodwill: Goodwill = [restaurants.opening_hearts; 4]
+  dawn(seed, :monday, shop, goodwill, Persona.all.map(who => Rival.new(who)), Room.new())
 }
 
-fn dawn(seed: Seed, day: Day, take shop: Shop, take rivals: List<Rival>, take room: Room) -> Week {
+fn dawn(
+  seed: Seed,
+  day: Day,
+  take shop: Shop,
+  goodwill: Goodwill,
+  take rivals: List<Rival>,
+  take room: Room,
+) -> Week {
   var rng = dice(seed, day, :harbor)
   landing = harbor.land(edit rng, day)
 
   rng = dice(seed, day, :player)
-  harbor.place_orders(edit rng, edit shop, day, landing.crates)
+  offers = restaurants.make_offers(edit rng, day, landing.crates, shop.orders, goodwill)
 
   auction = open_auction(seed, day, landing.crates, rivals, room)
-  Week { seed, weather: landing.weather, shop, auction }
+  Week { seed, weather: landing.weather, shop, goodwill, offers, auction }
 }
 
 // This is apart from `dawn` so that the player's shop is out of its reach.
@@ -80,6 +93,35 @@ pub fn Week.day(self) -> Day { @auction.day }
 pub fn Week.next_seed(self) -> Seed {
   if @seed == max_seed { 0 } else { @seed + 1 }
 }
+
+pub fn Week.hearts(self, who: Restaurant) -> Hearts { @goodwill[Int(who)] }
+
+pub fn Week.marked_count(self) -> Size { @offers.count(offer => offer.is_marked) }
+
+pub fn Week.can_take_an_offer(self) -> Bool {
+  not @offers.is_empty() and @shop.orders.size < harbor.max_open_orders
+}
+
+// Marks or unmarks this restaurant's offer, if it has one. Returns false if the mark is refused
+// because it would make too many orders.
+pub fn Week.toggle_mark(edit self, who: Restaurant) -> Bool {
+  at = @offers.find_where(offer => who.placed(offer.order)) else return true
+  has_room = @shop.orders.size + @marked_count() < harbor.max_open_orders
+  if not @offers[at].is_marked and not has_room { return false }
+  @offers[at].is_marked = not @offers[at].is_marked
+  true
+}
+
+// The marked offers become orders, and the rest lapse.
+pub fn Week.take_marked_offers(edit self) {
+  for offer in @offers {
+    if offer.is_marked { @shop.take_order(offer.order) }
+  }
+
+  @drop_offers()
+}
+
+pub fn Week.drop_offers(edit self) { @offers.clear() }
 
 pub fn Week.tick(edit self) {
   claim @shop == old @shop
@@ -142,7 +184,7 @@ pub fn Week.next_morning(self) -> Week? {
       and identical(tomorrow.auction.room, @auction.room)
   }
 
-  dawn(@seed, try @day().next(), @shop, @auction.rivals, @auction.room)
+  dawn(@seed, try @day().next(), @shop, @goodwill, @auction.rivals, @auction.room)
 }
 
 // An order that's due today and still short, if the open lot is the morning's last that suits it.

@@ -3,8 +3,16 @@ import ./lot { Lot }
 import ./shop { Order }
 import ./tactics { Reason }
 
-// Plays out a morning for a player who bids at this share of each crate's worth to their shop.
+// Takes as many offers as it can, from the first restaurant on.
+fn Week.take_offers(edit self) {
+  for who in Restaurant.all { _ = @toggle_mark(who) }
+  @take_marked_offers()
+}
+
+// Plays out a morning for a player who takes every offer that they can, and bids at this share of
+// each crate's worth to their shop.
 fn Week.play_morning(edit self, percent: Size) {
+  @take_offers()
   loop {
     worth = @shop.appraise(@auction.lot.crate, @day()).pounds
     while @auction.lot.is_open() {
@@ -76,7 +84,7 @@ test "every shop starts the day with what it had the night before" (seed: Seed, 
   loop {
     week.play_morning(percent)
     tomorrow = week.next_morning() else break
-    expect carries_on(tomorrow.shop, week.shop)
+    expect tomorrow.shop == week.shop
     for seat, rival in week.auction.rivals {
       expect carries_on(tomorrow.auction.rivals[seat].shop, rival.shop)
     }
@@ -87,6 +95,7 @@ test "every shop starts the day with what it had the night before" (seed: Seed, 
 
 // Buys one lot a morning at its opening price, whatever the shop needs.
 fn Week.play_blindly(edit self, wanted: Size) {
+  @drop_offers()
   loop {
     if @auction.earlier.size == wanted { expect @bid() }
     while @auction.lot.is_open() { @tick() }
@@ -118,6 +127,7 @@ test "rivals treat two players alike who bid alike, whatever their purses and or
   poor.shop = Shop.new(3000)
   rich.shop = rich_shop()
   for number in wanted {
+    poor.take_offers()
     poor.play_blindly(number % 10)
     rich.play_blindly(number % 10)
     expect poor.auction.lots() == rich.auction.lots()
@@ -135,7 +145,10 @@ fn shadow_poor_player(seed: Seed, purse: Pounds, percent: Size) -> (Int, Int) {
   loop {
     expect poor.auction == rich.auction and poor.weather == rich.weather
     lot = poor.auction.lot
-    if lot.is_open() {
+    if not poor.offers.is_empty() or not rich.offers.is_empty() {
+      poor.take_offers()
+      rich.drop_offers()
+    } else if lot.is_open() {
       is_bidding = lot.price <= percent_of(lot.crate.market_value(), percent)
       if is_bidding and poor.bid() {
         expect rich.bid()
@@ -222,6 +235,7 @@ test "hardly any lot is snatched in the clock's first second" {
 // This morning's only crab is lot 2, which is 7 kg of prime, and lot 3, which is 4 kg of tired.
 fn with_order_for_crab(freshness: Freshness, due: Day) -> Week {
   var week = Week.new(21)
+  week.drop_offers()
   week.shop = Shop.new(200)
   week.shop.take_order(Order {
     restaurant: "Salt & Rye",

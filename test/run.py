@@ -1,7 +1,8 @@
 #!/usr/bin/env python3
 """Plays the built program, PROGRAM, on a pseudo-terminal.
 
-It buys a crate while the clock runs in real time, and then sits out the rest of the week.
+It takes an offer, buys a crate while the clock runs in real time, and then sits out the rest of the
+week.
 """
 import fcntl
 import os
@@ -39,6 +40,8 @@ def wait_for(pattern):
 try:
     wait_for("D A W N")
     os.write(keyboard, b"\r\r")
+    wait_for("Enter does nothing")
+    os.write(keyboard, b"1\r")
     wait_for("SPACE buys at £63")
     os.write(keyboard, b" ")
 
@@ -46,8 +49,8 @@ try:
     offers = re.findall(r"SPACE buys at £(\d+)", sale.string[: sale.start()])
     assert sale[1] == offers[-1], f"paid £{sale[1]} after the offers {offers}"
 
-    # S ends a lot, and Enter moves on from every other screen.
-    os.write(keyboard, b"s\r" * 120)
+    # X declines the offers, S ends a lot, and Enter moves on from every other screen.
+    os.write(keyboard, b"xs\r" * 120)
 
     # The 12 kg of mackerel sell over two days, at £3 a kilo.
     wait_for(rf"You came with £155, and leave with £{155 - int(sale[1]) + 36}\.")

@@ -1,0 +1,83 @@
+// The page where the player chooses which of the restaurants' offers to take.
+import extra/term_ui as ui
+import extra/tui { Run }
+import ./game { Game }
+import ./harbor { max_open_orders }
+import ./look { line, run }
+import ./restaurants { Restaurant }
+import ./shop { Order }
+import ./week { Week }
+
+pub fn show(game: Game) {
+  week = game.week
+  title = "{week.day().title}'s offers"
+  ui.panel(title, height: :fill, padding: (1, 0), border_style: look.frame, () => {
+    line([run("Your purse "), run("£{week.shop.purse}", look.notice)], :right)
+    ui.column(
+      gap: 1,
+      () => for who in Restaurant.all {
+        ui.column(height: :fixed(3), () => restaurant_rows(week, who))
+      },
+    )
+  })
+
+  ui.label(" {status(game)}", style: if game.refused_mark is none { look.notice } else { look.bad })
+}
+
+fn restaurant_rows(week: Week, who: Restaurant) {
+  if week.offers.first_where(offer => who.placed(offer.order)) is some(offer) {
+    (box, state) = if offer.is_marked {
+      ("[✓]", run("Marked", look.good))
+    } else {
+      ("[ ]", run("Offer"))
+    }
+
+    line(heading(week, who, box) + [state])
+    terms_rows(week, offer.order)
+  } else if week.shop.orders.first_where(order => who.placed(order)) is some(order) {
+    line(heading(week, who) + [run("Open order", look.good)])
+    terms_rows(week, order)
+  } else {
+    line(heading(week, who) + [run("Has left you", look.bad)])
+  }
+}
+
+fn heading(week: Week, who: Restaurant, box: Str = "   ") -> List<Run> {
+  [
+    run("{box} ", look.good),
+    run("{who.key} {who.title.pad_end(13)}", look.strong),
+    look.hearts(week.hearts(who)),
+    run("  "),
+  ]
+}
+
+fn terms_rows(week: Week, order: Order) {
+  line([
+    run("    {order.kg} kg {order.species.name} "),
+    look.pips(order.freshness),
+    run(" £{order.pounds_per_kg}/kg +£{order.bonus} bonus, "),
+    look.deadline(order.due, week.day()),
+  ])
+}
+
+// What Enter would do, or why a mark was refused.
+fn status(game: Game) -> Text {
+  week = game.week
+  if not week.can_take_an_offer() { return "You can't take an offer: {obstacle(week)}." }
+  if game.refused_mark is some(who) {
+    return "Can't mark {who.title}: that would make more than {max_open_orders} orders."
+  }
+
+  if game.is_waiting_for_mark() { return "Enter does nothing until you mark an offer." }
+  "{week.marked_count()} marked. Once you take an offer, you can't give it back."
+}
+
+fn obstacle(week: Week) -> Text {
+  if week.shop.orders.size == max_open_orders {
+    "you already have {max_open_orders} orders, which is the most"
+  } else if week.shop.orders.is_empty() {
+    "all four restaurants have left you"
+  } else {
+    "each restaurant has an open order or has left you"
+  }
+}
