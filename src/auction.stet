@@ -76,6 +76,9 @@ pub fn Auction.is_over(self) -> Bool { not @lot.is_open() and @to_come.is_empty(
 // The lots so far, including the one on the clock.
 pub fn Auction.lots(self) -> List<Lot> { @earlier + [@lot] }
 
+// The crate on the clock, and then those to come. Before the first sale, that's the whole catch.
+pub fn Auction.crates_left(self) -> List<Crate> { [@lot.crate] + @to_come }
+
 // The latest lot of this species that anyone has bought this morning.
 pub fn Auction.last_sale(self, species: Species) -> Lot? {
   @lots().last_where(lot => lot.crate.species == species and @buyer(lot) is not none)

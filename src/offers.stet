@@ -9,19 +9,23 @@ import ./shop { Order }
 import ./week { Week }
 
 pub fn show(game: Game) {
-  week = game.week
-  title = "{week.day().title}'s offers"
-  ui.panel(title, height: :fill, padding: (1, 0), border_style: look.frame, () => {
-    line([run("Your purse "), run("£{week.shop.purse}", look.notice)], :right)
-    ui.column(
-      gap: 1,
-      () => for who in Restaurant.all {
-        ui.column(height: :fixed(3), () => restaurant_rows(week, who))
-      },
-    )
+  ui.row(height: :fill, () => {
+    restaurants_panel(game.week)
+    catch_panel(game.week)
   })
 
   ui.label(" {status(game)}", style: if game.refused_mark is none { look.notice } else { look.bad })
+}
+
+fn restaurants_panel(week: Week) {
+  title = "{week.day().title}'s offers"
+  ui.panel(title, width: :fill, padding: (1, 0), border_style: look.frame, () => {
+    line([run("Your purse "), run("£{week.shop.purse}", look.notice)], :right)
+    for who in Restaurant.all {
+      if Int(who) > 0 { ui.label("") }
+      ui.column(height: :fixed(3), () => restaurant_rows(week, who))
+    }
+  })
 }
 
 fn restaurant_rows(week: Week, who: Restaurant) {
@@ -58,6 +62,36 @@ fn terms_rows(week: Week, order: Order) {
     run(" £{order.pounds_per_kg}/kg +£{order.bonus} bonus, "),
     look.deadline(order.due, week.day()),
   ])
+
+  var numbers = List<Text>()
+  for at, crate in week.auction.crates_left() {
+    if order.accepts(crate) { numbers.push("{at + 1}") }
+  }
+
+  lots = match numbers {
+    [] => "no lot today"
+    [number] => "lot {number}"
+    else => "lots {numbers.join(", ")}"
+  }
+
+  ui.label("    Suitable: {week.shop.kg_for(order)} kg on ice, {lots}")
+}
+
+fn catch_panel(week: Week) {
+  ui.panel("Today's catch", width: :fixed(24), border_style: look.frame, () => {
+    ui.label("")
+    for at, crate in week.auction.crates_left() {
+      is_wanted = week.offers.any(offer => offer.order.accepts(crate))
+      line([
+        run("{at + 1} ".pad_start(3), look.quiet),
+        run(look.crate_columns(crate), if is_wanted { look.strong } else { look.plain }),
+        look.pips(crate.freshness),
+      ])
+    }
+
+    ui.spacer()
+    ui.text("An offer's dots are the least freshness that it takes.", style: look.quiet)
+  })
 }
 
 // What Enter would do, or why a mark was refused.

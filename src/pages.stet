@@ -52,9 +52,7 @@ pub fn briefing(week: Week) {
     })
 
     ui.panel("Today's catch", width: :fixed(24), padding: (0, 1), border_style: look.frame, () => {
-      for crate in [week.auction.lot.crate] + week.auction.to_come {
-        line(hall.crate_row(week.shop, crate))
-      }
+      for crate in week.auction.crates_left() { line(hall.crate_row(week.shop, crate)) }
 
       ui.spacer()
       line([run("★ ", look.notice), run("suits an order", look.quiet)])

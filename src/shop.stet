@@ -342,7 +342,14 @@ fn age_overnight(edit stock: List<Crate>) -> List<Crate> {
 pub fn Shop.shortfall(self, order: Order) -> Kilos {
   claim result == @exact_shortfall(order)
 
-  max(order.kg - total_kg(@stock.filter(crate => order.accepts(crate))), 0)
+  max(order.kg - @kg_for(order), 0)
+}
+
+// The kilos on ice that suit this order.
+pub fn Shop.kg_for(self, order: Order) -> Int {
+  claim result == suitable_kg(@stock, order)
+
+  total_kg(@stock.filter(crate => order.accepts(crate)))
 }
 
 pub spec fn Shop.exact_shortfall(self, order: Order) -> Int {

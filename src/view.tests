@@ -775,3 +775,36 @@ test "with three orders open, the page says why no offer can be taken, and Enter
   player.press("\r")
   expect player.app.game.scene == :showing and player.app.game.week.shop.orders.size == 3
 }
+
+test "each offer shows the kilos on ice and the lots that suit it" {
+  var player = at_the_offers(21)
+  expect player.rows_from("Grand Hotel").contains("Suitable: 0 kg on ice, lots 6, 9 ")
+  expect player.rows_from("Chez Odile").contains("Suitable: 0 kg on ice, lot 5 ")
+  expect player.shows(" 5 Plaice   11kg ●●○○") and player.shows(" 7 Plaice    6kg ●○○○")
+}
+
+test "fish on ice counts toward an offer only if it's fresh enough" {
+  set_time_limit(120s)
+  var suitable_kg = 0, too_old_kg = 0
+  for seed in 0..3 {
+    var player = at_the_offers(seed)
+    while player.app.game.scene != :week_over {
+      week = player.app.game.week
+      if player.app.game.scene == :offers {
+        for order in week.offers.map(offer => offer.order) {
+          held = week.shop.stock.filter(crate => crate.species == order.species)
+          kg = held
+            .filter(crate => crate.freshness.days >= order.freshness.days)
+            .sum(crate => crate.kg)
+          expect player.rows_from(order.restaurant).contains("Suitable: {kg} kg on ice, lot")
+          suitable_kg += kg
+          too_old_kg += held.sum(crate => crate.kg) - kg
+        }
+      }
+
+      if player.app.game.scene == :bidding { player.bid_at(90) } else { player.move_on() }
+    }
+  }
+
+  expect suitable_kg > 0 and too_old_kg > 0
+}
