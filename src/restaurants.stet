@@ -3,10 +3,12 @@ import random { Rng }
 import ./calendar { Day }
 import ./fish { Crate, Kilos, Pounds, percent_of }
 import ./harbor
-import ./shop { Order }
+import ./shop { Delivery, Order }
 
 pub const max_hearts = 5
 pub const opening_hearts = 3
+pub const hearts_for_filling = 1
+pub const hearts_for_missing = 2
 pub const bonus_percent_a_heart = 5
 
 // `key` is the restaurant's number, which marks its offer.
@@ -23,6 +25,12 @@ pub type Hearts = Int where 0 <= it <= max_hearts
 
 // Each restaurant's hearts, at its position.
 pub type Goodwill = [Hearts; 4]
+
+// A restaurant's hearts once it has had today's delivery.
+pub fn hearts_after(hearts: Hearts, delivery: Delivery, today: Day) -> Hearts {
+  if delivery.is_complete() { return min(hearts + hearts_for_filling, max_hearts) }
+  if delivery.order.due == today { max(hearts - hearts_for_missing, 0) } else { hearts }
+}
 
 // `order` is what the player would owe by taking the offer.
 pub data Offer { order: Order, is_marked: Bool = false }

@@ -808,3 +808,49 @@ test "fish on ice counts toward an offer only if it's fresh enough" {
 
   expect suitable_kg > 0 and too_old_kg > 0
 }
+
+test "a restaurant that's let down twice leaves for the week, and is back in the next" {
+  var player = at_the_offers(21), mornings_gone = 0
+  while player.app.game.scene != :week_over {
+    if player.app.game.scene == :offers {
+      if mornings_gone > 0 or player.shows("♡♡♡♡♡") {
+        expect player.shows("    1 Grand Hotel  ♡♡♡♡♡  Has left you")
+        page = player.screen
+        player.press("1")
+        expect player.screen == page
+        mornings_gone += 1
+      }
+
+      player.press("1\r")
+    }
+
+    player.press(if player.app.game.scene == :offers { "x" } else { "s\r" })
+  }
+
+  expect mornings_gone >= 4
+  player.press("n\r\r")
+  expect player.shows("[ ] 1 Grand Hotel  ♥♥♥♡♡")
+}
+
+test "when no restaurant has an offer, the page says why, and Enter goes in" {
+  var player = in_the_hall(21), reasons = List<Text>()
+  while player.app.game.scene != :week_over {
+    if player.app.game.scene == :offers and not player.shows("[ ]") {
+      expect player.shows("Enter into the hall")
+      if player.screen.count("Has left you") == 4 {
+        reasons.push("all four restaurants have left you")
+      } else {
+        reasons.push("each restaurant has an open order or has left you")
+      }
+
+      expect player.shows("You can't take an offer: {reasons[reasons.size - 1]}.")
+      player.press("\r")
+      expect player.app.game.scene == :showing
+    }
+
+    player.press("s")
+    player.move_on()
+  }
+
+  expect Set.of(reasons).size == 2
+}

@@ -1,4 +1,5 @@
 // A week of mornings, which joins the player's shop to each day's auction.
+import arrays
 import random { Rng }
 import ./auction { Auction }
 import ./calendar { Day }
@@ -20,7 +21,7 @@ pub type Week {
   pub readonly weather: Weather,
   pub readonly shop: Shop,
   // The restaurants' hearts as they were at dawn.
-  pub readonly goodwill: Goodwill,
+  goodwill: Goodwill,
   // This morning's offers, until the player goes into the hall.
   pub readonly offers: List<Offer>,
   pub readonly auction: Auction,
@@ -94,7 +95,15 @@ pub fn Week.next_seed(self) -> Seed {
   if @seed == max_seed { 0 } else { @seed + 1 }
 }
 
-pub fn Week.hearts(self, who: Restaurant) -> Hearts { @goodwill[Int(who)] }
+pub fn Week.hearts_at_dawn(self, who: Restaurant) -> Hearts { @goodwill[Int(who)] }
+
+// These follow from the day's trade, so nothing can count an order twice.
+pub fn Week.hearts(self, who: Restaurant) -> Hearts {
+  hearts = @hearts_at_dawn(who)
+  takings = @takings else return hearts
+  delivery = takings.deliveries.first_where(sent => who.placed(sent.order)) else return hearts
+  restaurants.hearts_after(hearts, delivery, @day())
+}
 
 pub fn Week.marked_count(self) -> Size { @offers.count(offer => offer.is_marked) }
 
@@ -184,7 +193,8 @@ pub fn Week.next_morning(self) -> Week? {
       and identical(tomorrow.auction.room, @auction.room)
   }
 
-  dawn(@seed, try @day().next(), @shop, @goodwill, @auction.rivals, @auction.room)
+  goodwill = arrays.map(Restaurant.all, who => @hearts(who))
+  dawn(@seed, try @day().next(), @shop, goodwill, @auction.rivals, @auction.room)
 }
 
 // An order that's due today and still short, if the open lot is the morning's last that suits it.

@@ -288,3 +288,119 @@ test profits_against_blind_bids {
   21            => [293, 386, 460, 317]
   4_294_967_295 => [440, 441, 542, 463]
 }
+
+// On this Monday, Salt & Rye offers £9 a kilo for 4 kg of crab by Tuesday.
+fn owing_crab(hearts: Hearts) -> Week {
+  goodwill: Goodwill = [3, hearts, 3, 3]
+  rivals = Persona.all.map(who => Rival.new(who))
+  var week = dawn(21, :monday, Shop.new(0), goodwill, rivals, Room.new())
+  expect week.toggle_mark(:salt_and_rye)
+  week.take_marked_offers()
+  week
+}
+
+// Sits out the morning, and trades with this much crab. Returns what the restaurants paid.
+fn Week.deliver_crab(edit self, kg: Size) -> Int {
+  @drop_offers()
+  @shop.buy(Crate { species: :crab, kg, freshness: :prime }, 0)
+  @play_morning(0)
+  takings = @takings else panic("the morning has closed")
+  takings.deliveries.sum(delivery => delivery.pounds)
+}
+
+fn Week.all_hearts(self) -> List<Int> { Restaurant.all.map(who => Int(@hearts(who))) }
+
+fn Week.tomorrow(self) -> Week { @next_morning() else panic("it isn't Sunday") }
+
+// What a full delivery is paid, and the hearts that it leaves.
+fn filled_at(hearts: Hearts) -> (Int, List<Int>) {
+  var week = owing_crab(hearts)
+  pounds = week.deliver_crab(4)
+  (pounds, week.all_hearts())
+}
+
+test filled_at {
+  3 => (36 + 5, [3, 4, 3, 3])
+  4 => (36 + 7, [3, 5, 3, 3])
+  5 => (36 + 9, [3, 5, 3, 3])
+  1 => (36 + 1, [3, 2, 3, 3])
+}
+
+test "a short order costs nothing until it's due, and then two hearts, even if part was paid for" {
+  var week = owing_crab(3)
+  expect week.deliver_crab(3) == 27 and week.all_hearts() == [3, 3, 3, 3]
+
+  week = week.tomorrow()
+  offered = week.offers.map(offer => offer.order)
+  expect offered.size == 3
+  expect offered.all(order => order.restaurant != "Salt & Rye" and order.species != :crab)
+  expect week.deliver_crab(0) == 0 and week.all_hearts() == [3, 1, 3, 3]
+
+  week = week.tomorrow()
+  expect week.deliver_crab(0) == 0 and week.all_hearts() == [3, 1, 3, 3]
+}
+
+test "an order that's finished on its second day gains one heart" {
+  var week = owing_crab(3)
+  _ = week.deliver_crab(3)
+  week = week.tomorrow()
+  expect week.deliver_crab(1) == 9 + 5 and week.all_hearts() == [3, 4, 3, 3]
+}
+
+// The orders and hearts are worked out again here, from the player's keys and the fish on ice.
+test "orders and hearts agree with a plain ledger all week" (
+  seed: Seed,
+  percent: u8,
+  keys: [[Restaurant; 5]; 7],
+) {
+  var week = Week.new(seed), hearts: List<Int> = [3, 3, 3, 3], owed = List<Order>()
+  names = ["Grand Hotel", "Salt & Rye", "Chez Odile", "The Net Loft"]
+  for day in Day.all {
+    offered = week.offers.map(offer => offer.order)
+    var marked = List<Order>()
+    for at, name in names {
+      is_free = hearts[at] > 0 and owed.all(order => order.restaurant != name)
+      expect offered.count(order => order.restaurant == name) == if is_free { 1 } else { 0 }
+    }
+
+    for who in keys[Int(day)] {
+      _ = week.toggle_mark(who)
+      order = offered.first_where(offer => offer.restaurant == names[Int(who)]) else continue
+      expect order.bonus == order.kg * order.pounds_per_kg * hearts[Int(who)] * 5 / 100
+      if marked.has(order) {
+        marked.retain(other => other != order)
+      } else if owed.size + marked.size < 3 {
+        marked.push(order)
+      }
+    }
+
+    week.take_marked_offers()
+    owed += offered.filter(order => marked.has(order))
+    expect week.shop.orders == owed and week.all_hearts() == hearts
+
+    var ice = copy week.shop.stock, still_owed = List<Order>()
+    week.play_morning(percent)
+    ice += week.auction.lots().filter(lot => lot.outcome == :won_by_player).map(lot => lot.crate)
+    for order in owed {
+      at = names.find(order.restaurant) else panic("{order.restaurant}")
+      kg = ice
+        .filter(
+          crate => crate.species == order.species and crate.freshness.days >= order.freshness.days
+        )
+        .sum(crate => crate.kg)
+      if kg >= order.kg {
+        hearts[at] = [1, 2, 3, 4, 5, 5][hearts[at]]
+      } else if order.due == day {
+        hearts[at] = [0, 0, 0, 1, 2, 3][hearts[at]]
+      } else {
+        still_owed.push(Order { ..order, kg: order.kg - kg })
+      }
+    }
+
+    owed = still_owed
+    expect week.shop.orders == owed and week.all_hearts() == hearts
+    week = week.next_morning() else break
+  }
+
+  expect owed.is_empty()
+}
