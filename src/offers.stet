@@ -8,6 +8,12 @@ import ./restaurants { Restaurant }
 import ./shop { Order }
 import ./week { Week }
 
+const hearts_help = """
+  A filled order gains a heart, up to 5. One that's short when due loses two.
+  Each heart adds 5% to an offer's bonus. At 0, they leave you for the week.
+  Hearts aren't money, and don't count in "Worth to you" or the standings.
+  """
+
 pub fn show(game: Game) {
   ui.row(height: :fill, () => {
     restaurants_panel(game.week)
@@ -15,6 +21,7 @@ pub fn show(game: Game) {
   })
 
   ui.label(" {status(game)}", style: if game.refused_mark is none { look.notice } else { look.bad })
+  ui.column(padding: (1, 0), () => ui.text(hearts_help, style: look.quiet))
 }
 
 fn restaurants_panel(week: Week) {

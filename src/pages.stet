@@ -8,6 +8,7 @@ import ./hall
 import ./look { line, run }
 import ./persona { Persona }
 import ./quay
+import ./restaurants { Hearts, Restaurant }
 import ./shop { Delivery, Takings }
 import ./week { Week }
 
@@ -77,10 +78,26 @@ pub fn takings(week: Week) {
   day = week.takings else panic("the takings are shown after the morning has closed")
   ui.row(height: :fill, () => {
     page("{week.day().title} in your shop", () => accounts(week, day))
-    ui.panel("Profit so far", width: :fixed(24), padding: (2, 1), border_style: look.frame, () => {
-      standings(week)
+    ui.column(width: :fixed(24), () => {
+      ui.panel("Profit so far", padding: (2, 1), border_style: look.frame, () => standings(week))
+      ui.panel("Hearts", height: :fill, padding: (2, 1), border_style: look.frame, () => {
+        for who in Restaurant.all {
+          hearts_row(week, who)
+          line([change_of_heart(week.hearts_at_dawn(who), week.hearts(who))])
+        }
+      })
     })
   })
+}
+
+fn hearts_row(week: Week, who: Restaurant) {
+  line([run(who.title.pad_end(13)), look.hearts(week.hearts(who))])
+}
+
+fn change_of_heart(before: Hearts, after: Hearts) -> Run {
+  if after == before { return run("") }
+  news = if after == 0 { "and leaves" } else if after > before { "filled" } else { "missed" }
+  run(" {before} → {after}, {news}", look.gain_style(after - before))
 }
 
 fn accounts(week: Week, day: Takings) {
@@ -130,6 +147,10 @@ pub fn result(week: Week) {
     ui.row(height: :fit, padding: (0, 1), () => {
       ui.spacer()
       ui.column(width: :fixed(22), () => standings(week))
+      ui.column(width: :fixed(28), padding: (5, 0), () => {
+        for who in Restaurant.all { hearts_row(week, who) }
+      })
+
       ui.spacer()
     })
 

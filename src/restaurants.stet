@@ -7,9 +7,9 @@ import ./shop { Delivery, Order }
 
 pub const max_hearts = 5
 pub const opening_hearts = 3
-pub const hearts_for_filling = 1
-pub const hearts_for_missing = 2
-pub const bonus_percent_a_heart = 5
+const hearts_for_filling = 1
+const hearts_for_missing = 2
+const bonus_percent_a_heart = 5
 
 // `key` is the restaurant's number, which marks its offer.
 pub table Restaurant | title: Str     | key: Char {

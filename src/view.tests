@@ -854,3 +854,65 @@ test "when no restaurant has an offer, the page says why, and Enter goes in" {
 
   expect Set.of(reasons).size == 2
 }
+
+test "the page of offers explains the hearts" {
+  player = at_the_offers(21)
+  expect ["gains a heart", "loses two", "5%", "At 0", "aren't money"].all(
+    text => player.shows(text)
+  )
+}
+
+test "the shop's page shows a filled order's pay, and each change of heart" {
+  var player = at_the_offers(21)
+  player.press("123\rs\r\r")
+  while not player.shows("SPACE buys") { player.beat() }
+  player.press(" ")
+  player.sit_out_the_rest()
+  player.press("\r\r")
+  expect player.screen.lines()
+    .any(row => row.contains("4/4 kg crab, filled") and row.contains("+£41"))
+  expect player.rows_from("Grand Hotel  ♥♡♡♡♡").contains("3 → 1, missed")
+  expect player.rows_from("Salt & Rye   ♥♥♥♥♡").contains("3 → 4, filled")
+  expect player.shows("Chez Odile   ♥♥♥♡♡") and player.shows("The Net Loft ♥♥♥♡♡")
+  expect player.screen.count("→") == 2
+}
+
+test "a missed order costs its hearts once, however often the recap is read" {
+  var player = at_the_offers(21)
+  player.press("2\r")
+  player.sit_out_until_offers()
+  player.press("x")
+  player.sit_out_the_rest()
+  player.press("\r\r")
+  for _ in 0..=3 {
+    expect player.rows_from("Salt & Rye   ♥♡♡♡♡").contains("3 → 1, missed")
+    player.press("r\r")
+  }
+
+  player.press("\r\r")
+  expect player.shows("Wednesday's offers") and player.shows("2 Salt & Rye   ♥♡♡♡♡  Offer")
+}
+
+test "a player who sits out the week changes only their hearts by taking offers" {
+  (keys, hearts) = each(("x", "♥♥♥♡♡"), ("1234\r", "♡♡♡♡♡"))
+  var player = at_the_offers(21), prices = List<Int>(), departures = 0
+  while player.app.game.scene != :week_over {
+    if player.app.game.scene == :offers { player.press(keys) }
+    player.press("s")
+    if player.shows("SOLD to") {
+      prices.push(player.number_after(", £") else panic("{player.screen}"))
+    }
+
+    departures += player.screen.count("1 → 0, and leaves")
+    player.press("\r")
+  }
+
+  expect prices[..10] == [27, 57, 33, 39, 64, 74, 12, 37, 57, 39]
+  for (name, profit) in [("Inês", 508), ("Tobias", 457), ("Finn", 433), ("Morag", 362)] {
+    expect player.shows("{name.pad_end(14)}+£{profit}")
+  }
+
+  expect player.number_after("leave with £") == 121
+  expect Restaurant.all.all(who => player.shows("{who.title.pad_end(13)}{hearts}"))
+  expect departures == if keys == "x" { 0 } else { 4 }
+}
