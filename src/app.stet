@@ -54,6 +54,9 @@ pub fn App.bid(edit self, now: Duration) {
     identical(@game.week, (old @game).week)
   }
 
+  // It leaves the orders as they were on the screen.
+  claim identical(@game.week, (old @game).week) or @game.week.shop.orders == shown.week.shop.orders
+
   // Nor does a bid move the hall on.
   claim if shown.is_on_lot_of(old @game) { @game.is_on_lot_of(shown) }
 
@@ -72,8 +75,9 @@ spec fn App.looks_like(self, other: App) -> Bool {
     and @changed_at == other.changed_at
 }
 
-// Take two games that differ only in the player's shop. After any key or beat they still do, so the
-// rivals have done exactly the same in both.
+// Take two games that differ only in the player's shop, offers and hearts. After any key or beat
+// they still do, so the rivals have done exactly the same in both. The next proof covers an Enter
+// that waits for a mark in just one of them.
 pub fn no_input_reveals_the_shop(
   take one: App,
   take other: App,
@@ -81,11 +85,34 @@ pub fn no_input_reveals_the_shop(
   now: Duration,
 ) -> ProofOnly<Bool> {
   proved require one.looks_like(other)
+  proved require input != :proceed
+    or one.game.is_waiting_for_mark() == other.game.is_waiting_for_mark()
   claim result
 
   one.handle(input, now)
   other.handle(input, now)
   proof_only(one.looks_like(other))
+}
+
+// On the page of offers, the two players may press different keys. The rivals stay the same in both
+// games, which look alike again once both have gone in.
+pub fn no_choice_reaches_the_rivals(
+  take one: Game,
+  take other: Game,
+  input: Input,
+  other_input: Input,
+) -> ProofOnly<Bool> {
+  proved require one.looks_like(other), one.scene == :offers
+  claim result
+
+  spec before = one.week
+  one.handle(input)
+  other.handle(other_input)
+  proof_only(
+    one.week.looks_like(before)
+      and other.week.looks_like(before)
+      and if one.scene != :offers and other.scene != :offers { one.looks_like(other) }
+  )
 }
 
 // The same goes for a bid, whether both players can pay or neither can. If just one can, the room

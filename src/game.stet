@@ -54,11 +54,19 @@ pub type Game {
     :recap(_) | :reasons(_) | :takings => @week.auction.is_over() and @week.takings is not none
     :week_over => @week.day() == :sunday and @week.takings is not none
   }
+  // No offer is marked before it's shown, and none is left once the player has gone in.
+  claim match @scene {
+    :welcome | :briefing => every offer in @week.offers { not offer.is_marked }
+    :offers => true
+    else => @week.offers.is_empty()
+  }
 
 // The two games differ only in what the room can't see: the player's shop, and any refused bid.
 pub spec fn Game.looks_like(self, other: Game) -> Bool {
   @week.looks_like(other.week) and @scene == other.scene and @is_paused == other.is_paused
 }
+
+pub spec fn Game.is_choosing(self) -> Bool { @scene == :offers and not @is_paused }
 
 pub spec fn Game.is_in_hall(self) -> Bool { @scene is :showing | :bidding | :sold }
 
@@ -133,6 +141,35 @@ pub fn Game.handle(edit self, input: Input) {
     (@week.shop, takings) == after_trading(before.shop, before.day())
   } else {
     (old self).restarts_on(input) or @week.shop.holds_same_as(before.shop)
+  }
+
+  // Apart from that trade, the orders change only when Enter takes the marked offers.
+  claim if (old self).is_choosing() and input == :proceed {
+    @week.shop.orders == before.shop.orders + before.marked_orders()
+  } else if (old self).restarts_on(input) and not (old @is_paused) {
+    @week.shop.orders.is_empty()
+  } else if before.takings is not none or @week.takings is none {
+    @week.shop.orders == before.shop.orders
+  }
+
+  // On that page the terms never change, and a mark changes only at its own restaurant's digit.
+  claim if (old @scene) == :offers and @scene == :offers {
+    @week.offers.size == before.offers.size and every at, offer in before.offers {
+      @week.offers[at] == offer
+        or (input is :mark(who)
+          and who.placed(offer.order)
+          and @week.offers[at].order == offer.order)
+    }
+  }
+
+  // A stray Enter can't lose an offer that could have been taken.
+  claim if (old self).is_choosing() and input == :proceed {
+    has_choice = before.offers.size > 0 and before.shop.orders.size < 3
+    if has_choice and before.marked_orders().size == 0 {
+      identical(self, old self)
+    } else {
+      @scene == :showing
+    }
   }
 
   // A finished lot stays as it is until the player moves on.

@@ -77,6 +77,9 @@ pub fn draw_order(
   others: [Order],
   callers: [Text],
 ) -> Order {
+  claim every other in others { other.species != result.species }
+  claim callers.has(result.restaurant)
+
   unordered = crates.filter(crate => others.all(order => order.species != crate.species))
   sample = pick(edit rng, unordered)
   kg = vary(edit rng, sample.kg, 60, 115)

@@ -35,6 +35,19 @@ pub fn hearts_after(hearts: Hearts, delivery: Delivery, today: Day) -> Hearts {
 // `order` is what the player would owe by taking the offer.
 pub data Offer { order: Order, is_marked: Bool = false }
 
+// Neither the species nor the restaurant is the same.
+pub spec fn are_apart(one: Order, other: Order) -> Bool {
+  one.species != other.species and one.restaurant != other.restaurant
+}
+
+// Any of these offers could be taken together, on top of the open orders.
+pub spec fn fit_together(offers: [Offer], open: [Order]) -> Bool {
+  every at, offer in offers {
+    (every order in open { are_apart(order, offer.order) })
+      and every earlier in 0..at { are_apart(offers[earlier].order, offer.order) }
+  }
+}
+
 // One offer from each restaurant that has a heart and none of the open orders.
 pub fn make_offers(
   edit rng: Rng,
@@ -43,6 +56,9 @@ pub fn make_offers(
   open: [Order],
   goodwill: Goodwill,
 ) -> List<Offer> {
+  claim fit_together(result, open)
+  claim every offer in result { not offer.is_marked }
+
   var offers = List<Offer>()
   for who in Restaurant.all {
     hearts = goodwill[Int(who)]

@@ -31,6 +31,11 @@ pub fn show(edit app: App) {
     if input == :proceed { last ui.is_pressed(:enter) returned true }
   }
 
+  // Only its own digit marks an offer.
+  claim before App.handle(_, input, _) {
+    if input is :mark(who) { last ui.is_pressed(:char(who.key)) returned true }
+  }
+
   claim never uses Game.handle except [App.handle]
 
   ui.with_size((columns, rows) => {

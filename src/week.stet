@@ -6,7 +6,7 @@ import ./calendar { Day }
 import ./fish { Crate, Pounds }
 import ./harbor { Weather }
 import ./persona { Persona }
-import ./restaurants { Goodwill, Hearts, Offer, Restaurant }
+import ./restaurants { Goodwill, Hearts, Offer, Restaurant, fit_together }
 import ./rival { Rival }
 import ./room { Buyer, Room }
 import ./shop { Order, Shop, Takings, after_trading }
@@ -27,6 +27,16 @@ pub type Week {
   pub readonly auction: Auction,
   // What the player's shop sold, once today's auction has closed.
   pub readonly takings: Takings? = none,
+}
+  // The player never owes more than three orders, and wouldn't by taking the marked offers.
+  claim @shop.orders.size + @offers.count(offer => offer.is_marked) <= 3
+  claim has_one_per_restaurant(@shop.orders)
+  claim fit_together(@offers, @shop.orders)
+
+spec fn has_one_per_restaurant(orders: [Order]) -> Bool {
+  every at, order in orders {
+    every earlier in 0..at { orders[earlier].restaurant != order.restaurant }
+  }
 }
 
 // The two weeks differ only in the player's shop, what it sold, its offers and its hearts.
@@ -49,11 +59,16 @@ pub fn Week.new(seed: Seed) -> Week {
   // To the room, the week starts just as it would if the player had nothing.
   claim if first_dawn(seed, Shop.new(0)) returns penniless { result.looks_like(penniless) }
 
+  // Nothing is owed or held against the player yet.
+  claim result.shop.orders.is_empty() and every who: Restaurant { result.hearts(who) == 3 }
+
   var rng = dice(seed, :monday, :opening_purse)
   first_dawn(seed, Shop.new(rng.between(120, 170)))
 }
 
 fn first_dawn(seed: Seed, take shop: Shop) -> Week {
+  proved require shop.orders.is_empty()
+
   goodwill: Goodwill = [restaurants.opening_hearts; 4]
   dawn(seed, :monday, shop, goodwill, Persona.all.map(who => Rival.new(who)), Room.new())
 }
@@ -66,6 +81,8 @@ fn dawn(
   take rivals: List<Rival>,
   take room: Room,
 ) -> Week {
+  proved require shop.orders.size <= 3, has_one_per_restaurant(shop.orders)
+
   var rng = dice(seed, day, :harbor)
   landing = harbor.land(edit rng, day)
 
@@ -105,6 +122,10 @@ pub fn Week.hearts(self, who: Restaurant) -> Hearts {
   restaurants.hearts_after(hearts, delivery, @day())
 }
 
+pub spec fn Week.marked_orders(self) -> [Order] {
+  @offers.filter(offer => offer.is_marked).map(offer => offer.order)
+}
+
 pub fn Week.marked_count(self) -> Size { @offers.count(offer => offer.is_marked) }
 
 pub fn Week.can_take_an_offer(self) -> Bool {
@@ -123,11 +144,14 @@ pub fn Week.toggle_mark(edit self, who: Restaurant) -> Bool {
 
 // The marked offers become orders, and the rest lapse.
 pub fn Week.take_marked_offers(edit self) {
+  claim @shop.orders == (old @shop).orders + (old self).marked_orders()
+  claim @shop.holds_same_as(old @shop) and @offers.is_empty()
+
   for offer in @offers {
     if offer.is_marked { @shop.take_order(offer.order) }
   }
 
-  @drop_offers()
+  @offers.clear()
 }
 
 pub fn Week.drop_offers(edit self) { @offers.clear() }
@@ -173,7 +197,7 @@ pub fn Week.next_lot(edit self) {
 // Everyone takes their fish back to their shop and trades for the day.
 pub fn Week.close_morning(edit self) {
   require @takings is none
-  proved require @takings is none, @auction.is_over()
+  proved require @takings is none, @auction.is_over(), @offers.is_empty()
   claim @auction.room.has_slept_since((old @auction).room)
   claim @shop.purse >= (old @shop).purse
   claim @takings is some(takings) and (@shop, takings) == after_trading(old @shop, @day())
