@@ -54,8 +54,10 @@ pub fn App.bid(edit self, now: Duration) {
     identical(@game.week, (old @game).week)
   }
 
-  // It leaves the orders as they were on the screen.
-  claim identical(@game.week, (old @game).week) or @game.week.shop.orders == shown.week.shop.orders
+  // It leaves the orders and hearts as they were on the screen.
+  claim identical(@game.week, (old @game).week)
+    or (@game.week.shop.orders == shown.week.shop.orders
+      and @game.week.has_same_hearts_as(shown.week))
 
   // Nor does a bid move the hall on.
   claim if shown.is_on_lot_of(old @game) { @game.is_on_lot_of(shown) }

@@ -152,7 +152,15 @@ pub fn Game.handle(edit self, input: Input) {
     @week.shop.orders == before.shop.orders
   }
 
-  // On that page the terms never change, and a mark changes only at its own restaurant's digit.
+  // Hearts change only at that trade, until a new week.
+  claim if before.takings is none and @week.takings is not none {
+    @week.has_hearts_earned_by(before)
+  } else {
+    (old self).restarts_on(input) or @week.has_same_hearts_as(before)
+  }
+
+  // On the page of offers the terms never change, and a mark changes only at its own restaurant's
+  // digit.
   claim if (old @scene) == :offers and @scene == :offers {
     @week.offers.size == before.offers.size and every at, offer in before.offers {
       @week.offers[at] == offer

@@ -58,6 +58,19 @@ pub fn make_offers(
 ) -> List<Offer> {
   claim fit_together(result, open)
   claim every offer in result { not offer.is_marked }
+  claim every who: Restaurant {
+    is_free = goodwill[Int(who)] > 0 and not open.any(order => who.placed(order))
+    result.any(offer => who.placed(offer.order)) == is_free
+  }
+
+  claim every who: Restaurant {
+    every offer in result {
+      order = offer.order
+      if who.placed(order) {
+        order.bonus == order.kg * order.pounds_per_kg * goodwill[Int(who)] * 5 / 100
+      }
+    }
+  }
 
   var offers = List<Offer>()
   for who in Restaurant.all {

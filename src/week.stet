@@ -9,7 +9,7 @@ import ./persona { Persona }
 import ./restaurants { Goodwill, Hearts, Offer, Restaurant, fit_together }
 import ./rival { Rival }
 import ./room { Buyer, Room }
-import ./shop { Order, Shop, Takings, after_trading }
+import ./shop { Order, Shop, Takings, after_trading, suitable_kg }
 
 const max_seed = 4_294_967_295
 
@@ -122,6 +122,33 @@ pub fn Week.hearts(self, who: Restaurant) -> Hearts {
   restaurants.hearts_after(hearts, delivery, @day())
 }
 
+pub spec fn Week.has_same_hearts_as(self, other: Week) -> Bool {
+  every who: Restaurant { @hearts(who) == other.hearts(who) }
+}
+
+// Each restaurant has judged its order, if it had one, by the fish that was on ice before the
+// trade.
+pub spec fn Week.has_hearts_earned_by(self, before: Week) -> Bool {
+  every who: Restaurant {
+    hearts = before.hearts(who)
+    (before.shop.orders.any(order => who.placed(order)) or @hearts(who) == hearts)
+      and every order in before.shop.orders {
+        if who.placed(order) {
+          is_filled = suitable_kg(before.shop.stock, order) >= order.kg
+          is_due = order.due == before.day()
+          @hearts(who)
+            == if is_filled {
+              min(hearts + 1, 5)
+            } else if is_due {
+              max(hearts - 2, 0)
+            } else {
+              hearts
+            }
+        }
+      }
+  }
+}
+
 pub spec fn Week.marked_orders(self) -> [Order] {
   @offers.filter(offer => offer.is_marked).map(offer => offer.order)
 }
@@ -201,6 +228,12 @@ pub fn Week.close_morning(edit self) {
   claim @auction.room.has_slept_since((old @auction).room)
   claim @shop.purse >= (old @shop).purse
   claim @takings is some(takings) and (@shop, takings) == after_trading(old @shop, @day())
+  claim @has_hearts_earned_by(old self)
+
+  // An order that has changed any hearts is over, so it can't change them again.
+  claim every who: Restaurant {
+    @hearts(who) == (old self).hearts(who) or every order in @shop.orders { not who.placed(order) }
+  }
 
   @auction.close()
   @takings = @shop.trade(@day())
@@ -212,7 +245,8 @@ pub fn Week.next_morning(self) -> Week? {
   proved require @takings is not none
   claim (result is none) == (@day() == :sunday)
   claim if result is some(tomorrow) {
-    tomorrow.shop.holds_same_as(@shop)
+    tomorrow.shop == @shop
+      and tomorrow.has_same_hearts_as(self)
       and Int(tomorrow.day()) == Int(@day()) + 1
       and identical(tomorrow.auction.room, @auction.room)
   }
