@@ -916,3 +916,9 @@ test "a player who sits out the week changes only their hearts by taking offers"
   expect Restaurant.all.all(who => player.shows("{who.title.pad_end(13)}{hearts}"))
   expect departures == if keys == "x" { 0 } else { 4 }
 }
+
+test "the longest name fits beside its last chance" {
+  var player = at_the_offers(21)
+  player.press("4\r" + "s\r".repeat(7))
+  expect player.shows("Lot 8 of 10") and player.shows("Last chance: The Net Loft")
+}
