@@ -1,6 +1,6 @@
 # Dawn Fish Auction
 
-A terminal game. You have a thin purse, restaurant orders to fill and seven mornings at Gannet Quay,
+A terminal game. You have a thin purse, four restaurants to please and seven mornings at Gannet Quay,
 where each crate's price falls until someone bids. Four rivals hide their budgets and orders, and
 think again after every lot. Each morning ends with their real reasons, pound by pound. A week takes
 about a quarter of an hour.
@@ -16,17 +16,32 @@ pay less than the price shown, or come too late, and an Enter that's pressed bli
 | Key | What it does |
 |-|-|
 | Space | Buys the crate at the price on the screen |
-| Enter | Moves on, or starts the clock early |
+| Enter | Moves on, takes the marked offers, or starts the clock early |
+| 1 to 4 | On the page of offers, marks or unmarks that restaurant's offer |
+| X | On the page of offers, goes into the hall and takes none |
 | S | Sits this lot out |
 | Arrows, W | In the recap, choose a lot and see every rival's sums |
 | R | On your shop's page, goes back to that morning's recap |
 | P or Esc | Pauses |
 | Q | Pauses, and quits if pressed again. A week isn't saved |
 
+Before the hall, each restaurant that has a heart and no open order makes you an offer. You can owe
+three orders at most. An offer that you leave costs nothing, and one that you take can't be given
+back. Enter does nothing there until you mark one, unless there's none that you can take.
+
+Each restaurant starts the week with 3 hearts. An order that you fill gains one, up to 5. One that's
+still short on its due day loses two, even if part was delivered. Each heart adds 5% of an offer's
+price to its bonus, and at 0 the restaurant leaves you for the week. Hearts aren't money, and don't
+count in "Worth to you" or the standings. Rivals are handed their orders, and have no hearts.
+
+For the species on the clock, the hall shows your kilos on ice, today's counter limit and this
+morning's last sale. "Last chance" names a restaurant whose order is due today and still short, when
+no later lot suits it.
+
 Restaurants are served first. They pay by the kilo, with a bonus for a full order. Your counter then
 sells a few kilos of each species at market value. The rest loses a dot of freshness overnight, and
 spoils when it has none. "Worth to you" is what a crate would earn by those rules, if you bought
-nothing more and got no new orders.
+nothing more and took no new orders.
 
 The rivals can't see your purse, but they count what you spend, and "They guess" shows what they
 make of it. If it's low they wait you out, even if they're wrong.
@@ -45,10 +60,21 @@ make of it. If it's low they wait you out, even if they're wrong.
 - **Only a bid takes your money,** and only Space bids. No other key or beat of the clock touches
   your purse or your fish, apart from the day's trade, which never lowers the purse, and starting a
   new week from the last screen.
-- **No peeking.** Take two games that differ only in your purse, fish and orders. After any key or
-  beat, the rivals have done just the same in both, through winning bids, the close of each morning
-  and the next dawn. The games part only if you win a crate in one that you can't pay for in the
-  other. The room never notices a refused bid, and a week opens as it would if you had nothing.
+- **You owe only what you took.** A week starts with no orders, and you never have more than three.
+  Apart from the day's trade, they change only when Enter adds the marked offers, on those offers'
+  terms. No offer starts marked, only its own digit marks it, and its terms don't change on the page.
+  Enter can't leave the page with nothing marked while you could take an offer. It's only tested that
+  a digit does mark, that X goes in, and that the page prints the offers' real terms.
+- **Hearts are earned.** They start at 3, and change only at the day's trade, by the rule above, for
+  an order that you had. An order that has changed them is closed, so it counts once. When offers are
+  drawn, just the restaurants with a heart and no open order make one, each for a species of its own
+  and with the bonus for its hearts. That each dawn's draw is given the real hearts is only tested.
+- **No peeking.** Take two games that differ only in your purse, fish, orders, offers and hearts.
+  After any key or beat, the rivals have done just the same in both, through winning bids, the close
+  of each morning and the next dawn. You may choose differently on the page of offers, and the games
+  are level again once both are in the hall. They part only if you win a crate in one that you can't
+  pay for in the other. The room never notices a refused bid, and a week opens as it would if you had
+  nothing.
 - **Rivals change tactics.** They plan afresh for every lot, and every sale feeds the going price and
   the guess at your purse. Being short for an order raises a rival's limit by at least a tenth of the
   crate's worth, as far as that worth and its budget allow. Your seeming broke lowers it by at least a
@@ -62,8 +88,8 @@ make of it. If it's low they wait you out, even if they're wrong.
   under its own name, that a crate's "worth" is what it would really earn, and that the recap's words
   match the plan.
 - **Going back to the recap changes nothing.** From when the recap is first shown until you go to bed,
-  no key changes anyone's money, fish or orders, or anything else that the rest of the week is played
-  from. That R is the key that goes back is only tested.
+  no key changes anyone's money, fish, orders or hearts, or anything else that the rest of the week is
+  played from. That R is the key that goes back is only tested.
 - **No fish goes missing, and all that's sold is paid for.** After a day's trade, every kilo of each
   species and age is delivered, sold, spoiled or on ice. Only fish on its last day spoils, and the
   rest ages by one day. A restaurant gets all that it wants or all that suits it, never gets the wrong
@@ -71,9 +97,10 @@ make of it. If it's low they wait you out, even if they're wrong.
   all that it has customers for, at market value. That restaurants get the oldest fish that suits
   them, and the counter the freshest, is only tested.
 
-Also only tested: what the harbor lands and orders, that open orders and the rivals' shops carry over
-to the next dawn, the size of their budgets, the pace and balance of the game, what the other keys
-do, and the screens, including that the rivals' row shows no budgets.
+Also only tested: what the harbor lands, the other terms of offers and orders, that the rivals' shops
+carry over to the next dawn, the size of their budgets, the pace and balance of the game, what the
+other keys do, and the screens, including the hall's reminders and that the rivals' row shows no
+budgets.
 
 The proofs are about a game that keeps running. Overflow and indexes are checked at run time, and it's
 only tested that play never trips those checks.
