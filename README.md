@@ -30,9 +30,9 @@ three orders at most. An offer that you leave costs nothing, and one that you ta
 back. Enter does nothing there until you mark one, unless there's none that you can take.
 
 Each restaurant starts the week with 3 hearts. An order that you fill gains one, up to 5. One that's
-still short on its due day loses two, even if part was delivered. Each heart adds 5% of an offer's
-price to its bonus, and at 0 the restaurant leaves you for the week. Hearts aren't money, and don't
-count in "Worth to you" or the standings. Rivals are handed their orders, and have no hearts.
+still short on its due day loses two, even if part was delivered. An offer's bonus is 5% of kilos
+times rate for each heart, and at 0 the restaurant leaves you for the week. Hearts aren't money, and
+don't count in "Worth to you" or the standings. Rivals are handed their orders, and have no hearts.
 
 For the species on the clock, the hall shows your kilos on ice, today's counter limit and this
 morning's last sale. "Last chance" names a restaurant whose order is due today and still short, when
