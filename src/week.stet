@@ -1,5 +1,4 @@
 // A week of mornings, which joins the player's shop to each day's auction.
-import arrays
 import random { Rng }
 import ./auction { Auction }
 import ./calendar { Day }
@@ -251,7 +250,12 @@ pub fn Week.next_morning(self) -> Week? {
       and identical(tomorrow.auction.room, @auction.room)
   }
 
-  goodwill = arrays.map(Restaurant.all, who => @hearts(who))
+  goodwill: Goodwill = [
+    @hearts(:grand_hotel),
+    @hearts(:salt_and_rye),
+    @hearts(:chez_odile),
+    @hearts(:net_loft),
+  ]
   dawn(@seed, try @day().next(), @shop, goodwill, @auction.rivals, @auction.room)
 }
 
