@@ -1,5 +1,12 @@
 # Notes
 
+## Open question
+Should forfeits that come to more than the day's takings be paid from my purse? The ticket says that a
+forfeit equals the bonus, and that it's kept back from the takings, but not what happens when they fall
+short. Rule 2 says that only a bid takes money from my purse, so the game keeps back all the takings
+and lets me off the rest. The catch is that a missed order costs no money on a day when I sell nothing.
+Charging the rest would mean changing rule 2, and deciding what happens when the purse is empty too.
+
 ## Rules that must always hold
 1. The first bid wins the crate, at the price that's on the screen at that moment.
 2. Nobody overspends: a rival stays within the morning's budget, and I stay within my purse.
@@ -10,13 +17,17 @@
 4. The recap tells the truth: the reasons that it gives are the ones that set each rival's price.
 5. Rivals change tactics after every lot. They jump earlier when they're running short, and wait
    me out when I seem broke.
-6. Every kilo that I win is sold, kept on ice or spoiled, and I'm paid for all that's sold.
+6. Every kilo that I win is sold, kept on ice or spoiled, and I'm paid for all that's sold, less that
+   day's forfeits.
 7. Without an Enter from me, the hall never leaves the lot that it's on, so no wait and no number of
    Spaces buys any other crate.
 8. Going back to the recap, however often, changes nobody's money, fish, orders or hearts, and
    nothing in the rest of the week.
 9. I owe only the orders that I took, on just the terms shown, and never more than three at once.
 10. Hearts change only when an order that I took is filled or missed, and once for each order.
+11. I pay a forfeit only for an order that I took and missed, never twice, and never more than the
+    bonus that it showed.
+12. The shop's page accounts for every pound that my purse gained or lost that day.
 
 ## Other rules that a player would notice
 - A crate is on show for 3 seconds, and can't be bought until the clock starts. The clock then takes
@@ -47,15 +58,20 @@
 - An offer's "on ice" is all the kilos that suit it, even if that's more than it asks for.
 - A restaurant starts each week with 3 hearts. At the day's trade, a filled order gains one, up to 5,
   and one that's short on its due day loses two, down to 0. At 0 it makes no more offers that week.
+- An order of mine that's short on its due day, by however little, forfeits its whole bonus. The day's
+  forfeits are kept back from the restaurants' and the counter's takings together, on Sunday too.
+  What those can't cover is let off, and isn't carried to another day.
+- The "Forfeits" line shows what was really kept back, so there's none on a day with no takings.
+- "Worth to you" and "They guess" leave forfeits out.
 - The hall's "on ice" for the species on the clock counts every freshness. Its "last sale" is to any
   buyer, and is the lot on the clock once that's sold. A withdrawn crate isn't a sale.
 - "Last chance" shows from when the crate goes on show until it's sold or withdrawn, even if the crate
   is too small to fill the order, or too dear.
 - Restaurants get the oldest fish that they accept, and the counter sells the freshest.
-- Rivals have no offers or hearts. Each is handed up to two new orders a morning, has at most three,
-  and loses only what's unpaid if it misses one.
-- Rivals' shops trade by the same rules as the player's. Each morning's budget is drawn from the rival's
-  purse, and a rival never bids more than a crate is worth to it.
+- Rivals have no offers, hearts or forfeits. Each is handed up to two new orders a morning, has at most
+  three, and loses only what's unpaid if it misses one.
+- Otherwise rivals' shops trade by the same rules as the player's. Each morning's budget is drawn from
+  the rival's purse, and a rival never bids more than a crate is worth to it.
 - A near miss is losing a crate with a limit within a fifth of its price. A rival who sat out has none.
 - A rival who's running short doesn't wait out a broke player.
 - Budgets and orders are hidden while the auction runs. The recap may reveal whatever explains that
