@@ -1,6 +1,5 @@
 // Which scene of the week the player is in, and what each input does there. It also sets the pace.
 import ./restaurants { Restaurant }
-import ./shop { after_trading }
 import ./week { Seed, Week }
 
 const showing_time = 3s
@@ -137,8 +136,8 @@ pub fn Game.handle(edit self, input: Input) {
   claim (old self).restarts_on(input) or @week.shop.purse >= before.shop.purse
 
   // All else that touches the purse or the fish is a day's trade, as the morning closes.
-  claim if before.takings is none and @week.takings is some(takings) {
-    (@week.shop, takings) == after_trading(before.shop, before.day())
+  claim if before.takings is none and @week.takings is not none {
+    @week.has_traded_since(before)
   } else {
     (old self).restarts_on(input) or @week.shop.holds_same_as(before.shop)
   }

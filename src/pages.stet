@@ -107,9 +107,11 @@ fn accounts(week: Week, day: Takings) {
 
   counter = day.counter.sum(sold => sold.market_value())
   entry([run("Counter      {shop.total_kg(day.counter)} kg")], look.signed_pounds(counter))
+  forfeits = week.forfeits()
+  if forfeits > 0 { entry([run("Forfeits", look.bad)], "-£{forfeits}") }
   entry([run("Paid at the auction")], "-£{week.spent()}")
   ui.separator()
-  gain = day.pounds() - week.spent()
+  gain = day.pounds() - forfeits - week.spent()
   ui.row(() => {
     ui.label("Your purse is now £{week.shop.purse}", style: look.strong, width: :fill)
     ui.label(look.signed_pounds(gain), style: look.gain_style(gain))
@@ -128,7 +130,7 @@ fn delivery_runs(week: Week, delivery: Delivery) -> List<Run> {
   order = delivery.order
   status = if delivery.is_complete() {
     run("filled", look.good)
-  } else if order.due == week.day() {
+  } else if delivery.is_missed(week.day()) {
     run("missed", look.bad)
   } else {
     run("open", look.notice)

@@ -1,9 +1,9 @@
-// The four restaurants that the player deals with, their hearts and their offers.
+// The four restaurants that the player deals with, their hearts, offers and forfeits.
 import random { Rng }
 import ./calendar { Day }
 import ./fish { Crate, Kilos, Pounds, percent_of }
 import ./harbor
-import ./shop { Delivery, Order }
+import ./shop { Delivery, Order, Takings }
 
 pub const max_hearts = 5
 pub const opening_hearts = 3
@@ -29,7 +29,14 @@ pub type Goodwill = [Hearts; 4]
 // A restaurant's hearts once it has had today's delivery.
 pub fn hearts_after(hearts: Hearts, delivery: Delivery, today: Day) -> Hearts {
   if delivery.is_complete() { return min(hearts + hearts_for_filling, max_hearts) }
-  if delivery.order.due == today { max(hearts - hearts_for_missing, 0) } else { hearts }
+  if delivery.is_missed(today) { max(hearts - hearts_for_missing, 0) } else { hearts }
+}
+
+// What's kept back from the day's takings: the bonus of each missed order. Only a bid may take
+// money from the purse, so whatever the takings can't cover is let off.
+pub fn forfeits(takings: Takings, today: Day) -> Pounds {
+  bonuses = takings.deliveries.sum(sent => if sent.is_missed(today) { sent.order.bonus } else { 0 })
+  min(bonuses, takings.pounds())
 }
 
 // `order` is what the player would owe by taking the offer.

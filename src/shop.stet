@@ -1,5 +1,5 @@
 // A fish shop: its purse, the fish on its ice and its restaurant orders. The player and every rival
-// run one by the same rules.
+// run one by the same rules, except that only the player pays forfeits.
 import ./calendar { Day }
 import ./fish { Crate, Freshness, Kilos, Pounds, Species, next_morning }
 
@@ -49,6 +49,8 @@ spec fn Delivery.is_as_agreed(self) -> Bool {
 }
 
 pub fn Delivery.is_complete(self) -> Bool { @kg == @order.kg }
+
+pub fn Delivery.is_missed(self, today: Day) -> Bool { not @is_complete() and @order.due == today }
 
 // One day's trade. There's a delivery for every order, even if it got nothing.
 pub data Takings { deliveries: List<Delivery>, counter: List<Crate>, spoiled: List<Crate> }
@@ -201,6 +203,13 @@ pub fn Shop.trade(edit self, day: Day) -> Takings {
   @orders = carry_over(takings.deliveries, day)
   @purse += takings.pounds()
   takings
+}
+
+// This is apart from `trade`, since rivals pay no forfeits and an appraisal leaves them out.
+pub fn Shop.pay_forfeits(edit self, pounds: Pounds) {
+  proved require pounds <= @purse
+
+  @purse -= pounds
 }
 
 // This is `Shop.trade` in a form that claims can call.

@@ -550,7 +550,7 @@ test "going back to the recap changes neither the day's accounts nor the rest of
   var player = in_the_shop_with_cod(), direct = in_the_shop_with_cod()
   expect player.screen.lines()
     .any(row => row.contains("Counter      5 kg") and row.contains("+£20"))
-  expect player.shows("2 kg tired cod") and player.number_after("Your purse is now £") == 91
+  expect player.shows("2 kg tired cod") and player.number_after("Your purse is now £") == 91 - 7
   for _ in 0..3 {
     player.press("r")
     expect player.selects_first_sale()
@@ -921,4 +921,135 @@ test "the longest name fits beside its last chance" {
   var player = at_the_offers(21)
   player.press("4\r" + "s\r".repeat(7))
   expect player.shows("Lot 8 of 10") and player.shows("Last chance: The Net Loft")
+}
+
+// From the page of offers, presses these keys, buys one lot at this price and sits out the rest.
+// Ends on the shop's page.
+fn Player.buy_one_lot(edit self, keys: Str, number: Size, price: Size) {
+  @press(keys + "s\r".repeat(number - 1) + "\r")
+  while @number_after("SPACE buys at £") != price { @beat() }
+  @press(" ")
+  expect @number_after("SOLD to you, £") == price
+  @sit_out_the_rest()
+  @press("\r\r")
+}
+
+// The lines of the shop's page down to the purse, with single spaces.
+fn Player.accounts(self) -> List<Text> {
+  rows =
+    @screen.lines().filter_map(row => (try row.split_text("│").get(1)).words().list().join(" "))
+  total_at = rows.find_where(row => row.starts_with("Your purse")) else panic("{@screen}")
+  rows[..=total_at].filter(row => row.contains("£"))
+}
+
+test "a missed order's bonus is kept back from the takings, and counts in the standings" {
+  var player = at_the_offers(21), hall = at_the_offers(21)
+  hall.press("14\r")
+  expect hall.shows("Worth £66 to you")
+
+  player.buy_one_lot("14\r", 1, 50)
+  expect player.app.game.week.auction.lots().map(lot => Int(lot.price))
+    == [50, 57, 33, 46, 64, 77, 10, 40, 52, 36]
+  expect player.accounts() == [
+    "Grand Hotel 0/2 kg turbot, missed +£0",
+    "The Net Loft 6/6 kg cod, filled +£62",
+    "Counter 1 kg +£4",
+    "Forfeits -£7",
+    "Paid at the auction -£50",
+    "Your purse is now £130 +£9",
+  ]
+  expect player.shows("3. Inês       +£14") and player.shows("4. You         +£9")
+  expect player.shows("Grand Hotel  ♥♡♡♡♡")
+}
+
+test "an offer that was left has no forfeit, and the rivals take no notice of one" {
+  var player = at_the_offers(21), forfeiter = at_the_offers(21)
+  player.buy_one_lot("4\r", 1, 50)
+  expect not player.shows("Forfeits") and player.number_after("Your purse is now £") == 137
+
+  forfeiter.buy_one_lot("14\r", 1, 50)
+  expect forfeiter.app.game.week.auction == player.app.game.week.auction
+}
+
+test "the forfeits for two missed orders share a line" {
+  var player = at_the_offers(21)
+  player.buy_one_lot("14\r", 3, 43)
+  expect player.accounts() == [
+    "Grand Hotel 0/2 kg turbot, missed +£0",
+    "The Net Loft 0/6 kg cod, missed +£0",
+    "Counter 3 kg +£18",
+    "Forfeits -£15",
+    "Paid at the auction -£43",
+    "Your purse is now £81 -£40",
+  ]
+}
+
+test "a forfeit waits for the due day, and is paid once, however often the recap is read" {
+  var player = at_the_offers(21)
+  player.buy_one_lot("34\r", 1, 50)
+  expect player.shows("0/8 kg plaice, open") and not player.shows("Forfeits")
+  expect player.number_after("Your purse is now £") == 137
+
+  player.press("\r\r")
+  player.buy_one_lot("x", 1, 81)
+  for _ in 0..=3 {
+    expect player.accounts() == [
+      "Chez Odile 0/8 kg plaice, missed +£0",
+      "Counter 4 kg +£12",
+      "Forfeits -£6",
+      "Paid at the auction -£81",
+      "Your purse is now £62 -£75",
+    ]
+    player.press("r\r")
+  }
+
+  // Wednesday needs takings, or there'd be nothing to keep a second forfeit from.
+  player.press("\r\rx")
+  while player.app.game.scene != :takings {
+    if player.app.game.scene == :bidding { player.bid_at(120) } else { player.move_on() }
+  }
+
+  expect player.shows("Wednesday in your shop") and not player.shows("Forfeits")
+  week = player.app.game.week
+  takings = week.takings?.pounds() else panic("the morning has closed")
+  expect takings > 0 and week.shop.purse == 62 - week.spent() + takings
+}
+
+test "the line of forfeits shows only what the takings could cover" {
+  var player = at_the_offers(21)
+  player.buy_one_lot("14\r", 7, 20)
+  expect player.accounts()[2..] == [
+    "Counter 4 kg +£12",
+    "Forfeits -£12",
+    "Paid at the auction -£20",
+    "Your purse is now £101 -£20",
+  ]
+}
+
+test "with no takings, a missed order costs only its hearts" {
+  var player = at_the_offers(21)
+  player.press("14\r")
+  player.sit_out_the_rest()
+  player.press("\r\r")
+  expect player.screen.count("3 → 1, missed") == 2 and not player.shows("Forfeits")
+  expect player.number_after("Your purse is now £") == 121
+}
+
+test "the shop's page accounts for every pound, in any week" (seed: Seed, percent: Boldness) {
+  set_time_limit(120s)
+  var player = at_the_offers(seed)
+  for _ in Day.all {
+    purse = player.app.game.week.shop.purse
+    while player.app.game.scene != :takings {
+      if player.app.game.scene == :bidding { player.bid_at(percent) } else { player.move_on() }
+    }
+
+    amounts =
+      player.accounts().filter_map(row => (try row.words().last()).replace("£", "").to_int())
+    gain = player.app.game.week.shop.purse - purse
+    expect amounts.last() == gain and amounts[..amounts.size - 1].sum() == gain
+    expect player.number_after("Your purse is now £") == purse + gain
+    expect not player.accounts().has("Forfeits -£0")
+    player.press("\r")
+  }
 }

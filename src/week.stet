@@ -148,6 +148,22 @@ pub spec fn Week.has_hearts_earned_by(self, before: Week) -> Bool {
   }
 }
 
+// What was kept back from today's takings for missed orders.
+pub fn Week.forfeits(self) -> Pounds {
+  takings = @takings else return 0
+  restaurants.forfeits(takings, @day())
+}
+
+// The shop is as the day's trade left it, except that the forfeits have come out of its purse.
+pub spec fn Week.has_traded_since(self, before: Week) -> Bool {
+  (traded, takings) = after_trading(before.shop, before.day())
+  @takings == takings
+    and @shop.purse == traded.purse - @forfeits()
+    and @shop.opening_purse == traded.opening_purse
+    and @shop.stock == traded.stock
+    and @shop.orders == traded.orders
+}
+
 pub spec fn Week.marked_orders(self) -> [Order] {
   @offers.filter(offer => offer.is_marked).map(offer => offer.order)
 }
@@ -226,7 +242,7 @@ pub fn Week.close_morning(edit self) {
   proved require @takings is none, @auction.is_over(), @offers.is_empty()
   claim @auction.room.has_slept_since((old @auction).room)
   claim @shop.purse >= (old @shop).purse
-  claim @takings is some(takings) and (@shop, takings) == after_trading(old @shop, @day())
+  claim @has_traded_since(old self)
   claim @has_hearts_earned_by(old self)
 
   // An order that has changed any hearts is over, so it can't change them again.
@@ -236,6 +252,7 @@ pub fn Week.close_morning(edit self) {
 
   @auction.close()
   @takings = @shop.trade(@day())
+  @shop.pay_forfeits(@forfeits())
 }
 
 // Returns none after Sunday.

@@ -1,5 +1,7 @@
-import ./fish { Freshness, percent_of }
+import extra/term_ui as ui
+import ./fish { Freshness, Species, percent_of }
 import ./lot { Lot }
+import ./pages
 import ./shop { Order }
 import ./tactics { Reason }
 
@@ -59,7 +61,7 @@ test "every pound is accounted for, and no rival overspends" (seed: Seed, percen
     week.play_morning(percent)
     mornings += 1
     takings = week.takings else panic("the morning has closed")
-    expect week.shop.purse == purse - week.spent() + takings.pounds()
+    expect week.shop.purse == purse - week.spent() + takings.pounds() - week.forfeits()
     for seat, rival in week.auction.rivals {
       won = week.auction.lots().filter(lot => lot.outcome == :won_by_rival(seat))
       expect won.sum(lot => lot.price) == rival.spent and rival.spent <= rival.budget
@@ -347,8 +349,8 @@ test "an order that's finished on its second day gains one heart" {
   expect week.deliver_crab(1) == 9 + 5 and week.all_hearts() == [3, 4, 3, 3]
 }
 
-// The orders and hearts are worked out again here, from the player's keys and the fish on ice.
-test "orders and hearts agree with a plain ledger all week" (
+// These are worked out again here, from the player's keys and the fish on ice.
+test "orders, hearts and forfeits agree with a plain ledger all week" (
   seed: Seed,
   percent: u8,
   keys: [[Restaurant; 5]; 7],
@@ -378,7 +380,8 @@ test "orders and hearts agree with a plain ledger all week" (
     owed += offered.filter(order => marked.has(order))
     expect week.shop.orders == owed and week.all_hearts() == hearts
 
-    var ice = copy week.shop.stock, still_owed = List<Order>()
+    var ice = copy week.shop.stock, still_owed = List<Order>(), missed_bonuses = 0
+    purse = week.shop.purse
     week.play_morning(percent)
     ice += week.auction.lots().filter(lot => lot.outcome == :won_by_player).map(lot => lot.crate)
     for order in owed {
@@ -392,10 +395,14 @@ test "orders and hearts agree with a plain ledger all week" (
         hearts[at] = [1, 2, 3, 4, 5, 5][hearts[at]]
       } else if order.due == day {
         hearts[at] = [0, 0, 0, 1, 2, 3][hearts[at]]
+        missed_bonuses += order.bonus
       } else {
         still_owed.push(Order { ..order, kg: order.kg - kg })
       }
     }
+
+    takings = week.takings?.pounds() else panic("the morning has closed")
+    expect week.shop.purse == purse - week.spent() + max(takings - missed_bonuses, 0)
 
     owed = still_owed
     expect week.shop.orders == owed and week.all_hearts() == hearts
@@ -403,4 +410,71 @@ test "orders and hearts agree with a plain ledger all week" (
   }
 
   expect owed.is_empty()
+}
+
+fn small_order(restaurant: Str, species: Species, bonus: Pounds, due: Day) -> Order {
+  Order { restaurant, species, kg: 4, freshness: :tired, pounds_per_kg: 9, bonus, due }
+}
+
+fn fresh(species: Species, kg: Size) -> Crate { Crate { species, kg, freshness: :prime } }
+
+// The player sits out the morning with £300 and this fish, and then trades.
+fn after_trade(day: Day, orders: [Order], stock: [Crate]) -> Week {
+  var week =
+    dawn(21, day, Shop.new(300), [3; 4], Persona.all.map(who => Rival.new(who)), Room.new())
+  week.drop_offers()
+  for order in orders { week.shop.take_order(order) }
+  for crate in stock { week.shop.buy(crate, 0) }
+  week.play_morning(0)
+  week
+}
+
+// The forfeit and the purse's gain, with this much crab for an order of 4 kg at £9 and a £5 bonus.
+fn crab_trade(kg: Size, today: Day, due: Day) -> (Int, Int) {
+  week = after_trade(today, [small_order("Salt & Rye", :crab, 5, due)], [fresh(:crab, kg)])
+  (week.forfeits(), week.shop.profit())
+}
+
+test crab_trade {
+  3, :monday, :monday  => (5, 22)
+  4, :monday, :monday  => (0, 41)
+  1, :monday, :monday  => (5, 4)
+  0, :monday, :monday  => (0, 0)
+  3, :monday, :tuesday => (0, 27)
+  3, :sunday, :sunday  => (5, 22)
+}
+
+// The forfeits and the purse's gain, when two orders are missed and the takings are £9 from a
+// restaurant and £7 at the counter.
+fn two_misses(bonus: Pounds, other_bonus: Pounds) -> (Int, Int) {
+  orders = [
+    small_order("Salt & Rye", :crab, bonus, :monday),
+    small_order("Chez Odile", :plaice, other_bonus, :monday),
+  ]
+  week = after_trade(:monday, orders, [fresh(:crab, 1), fresh(:cod, 1)])
+  (week.forfeits(), week.shop.profit())
+}
+
+test two_misses {
+  0, 0  => (0, 16)
+  5, 10 => (15, 1)
+  5, 11 => (16, 0)
+  5, 12 => (16, 0)
+  90, 0 => (16, 0)
+}
+
+test "a forfeit that the takings couldn't cover isn't charged the next day" {
+  var week = after_trade(:monday, [small_order("Salt & Rye", :crab, 5, :monday)], []).tomorrow()
+  _ = week.deliver_crab(1)
+  expect week.forfeits() == 0 and week.shop.purse == 300 + 10
+}
+
+test "the last screen counts Sunday's forfeit" {
+  week = after_trade(:sunday, [small_order("Salt & Rye", :crab, 5, :sunday)], [fresh(:crab, 3)])
+  var session = ui.Session.new((80, 22))
+  screen =
+    session.render((edit provider) => with ui.View = edit provider { pages.result(week) }).text()
+  expect screen.contains("leave with £322.")
+  place = week.auction.rivals.count(rival => rival.shop.profit() > 22) + 1
+  expect screen.contains("{place}. You            +£22")
 }

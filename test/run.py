@@ -52,8 +52,9 @@ try:
     # X declines the offers, S ends a lot, and Enter moves on from every other screen.
     os.write(keyboard, b"xs\r" * 120)
 
-    # The 12 kg of mackerel sell over two days, at £3 a kilo.
-    wait_for(rf"You came with £155, and leave with £{155 - int(sale[1]) + 36}\.")
+    # The 12 kg of mackerel sell over two days, at £3 a kilo. The order for turbot is missed on the
+    # second, and forfeits its £6 bonus.
+    wait_for(rf"You came with £155, and leave with £{155 - int(sale[1]) + 36 - 6}\.")
     os.write(keyboard, b"q")
 
     # It can't end while the terminal's buffer is full.
