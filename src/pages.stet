@@ -77,7 +77,13 @@ table advice(day: Day) -> Str {
 pub fn takings(week: Week) {
   day = week.takings else panic("the takings are shown after the morning has closed")
   ui.row(height: :fill, () => {
-    page("{week.day().title} in your shop", () => accounts(week, day))
+    // Only the top is padded, since a busy day's accounts and fish need the last row.
+    title = "{week.day().title} in your shop"
+    ui.panel(title, width: :fill, height: :fill, padding: (2, 0), border_style: look.frame, () => {
+      ui.label("")
+      accounts(week, day)
+    })
+
     ui.column(width: :fixed(24), () => {
       ui.panel("Profit so far", padding: (2, 1), border_style: look.frame, () => standings(week))
       ui.panel("Hearts", height: :fill, padding: (2, 1), border_style: look.frame, () => {

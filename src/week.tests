@@ -478,3 +478,18 @@ test "the last screen counts Sunday's forfeit" {
   place = week.auction.rivals.count(rival => rival.shop.profit() > 22) + 1
   expect screen.contains("{place}. You            +£22")
 }
+
+test "three orders and a forfeit leave the shop's page seven rows for its fish" {
+  orders = [
+    small_order("Grand Hotel", :turbot, 5, :friday),
+    small_order("Salt & Rye", :crab, 5, :friday),
+    small_order("Chez Odile", :plaice, 5, :friday),
+  ]
+  week = after_trade(:friday, orders, List.filled(12, fresh(:mackerel, 20)))
+  var session = ui.Session.new((80, 22))
+  screen =
+    session.render((edit provider) => with ui.View = edit provider { pages.takings(week) }).text()
+  expect screen.contains("Forfeits") and screen.count("mackerel") == 12
+  expect screen.lines().count(row => row.contains("mackerel") or row.contains("Nothing")) == 7
+  expect not screen.contains("…")
+}
