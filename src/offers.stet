@@ -8,8 +8,9 @@ import ./restaurants { Restaurant }
 import ./shop { Order }
 import ./week { Week }
 
-const hearts_help = """
-  A filled order gains a heart, up to 5. One that's short when due loses two.
+const help = """
+  A filled order gains a heart, up to 5. One that's short when due loses two,
+  and you forfeit its whole bonus out of that day's takings, as far as they go.
   Each heart adds 5% to an offer's bonus. At 0, they leave you for the week.
   Hearts aren't money, and don't count in "Worth to you" or the standings.
   """
@@ -21,13 +22,12 @@ pub fn show(game: Game) {
   })
 
   ui.label(" {status(game)}", style: if game.refused_mark is none { look.notice } else { look.bad })
-  ui.column(padding: (1, 0), () => ui.text(hearts_help, style: look.quiet))
+  ui.column(padding: (1, 0), () => ui.text(help, style: look.quiet))
 }
 
 fn restaurants_panel(week: Week) {
-  title = "{week.day().title}'s offers"
+  title = "{week.day().title}'s offers · Your purse £{week.shop.purse}"
   ui.panel(title, width: :fill, padding: (1, 0), border_style: look.frame, () => {
-    line([run("Your purse "), run("£{week.shop.purse}", look.notice)], :right)
     for who in Restaurant.all {
       if Int(who) > 0 { ui.label("") }
       ui.column(height: :fixed(3), () => restaurant_rows(week, who))

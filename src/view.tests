@@ -862,6 +862,12 @@ test "the page of offers explains the hearts" {
   )
 }
 
+test "the page of offers explains the forfeit" {
+  player = at_the_offers(21)
+  expect player.shows("you forfeit its whole bonus out of that day's takings, as far as they go.")
+  expect not player.shows("…")
+}
+
 test "the shop's page shows a filled order's pay, and each change of heart" {
   var player = at_the_offers(21)
   player.press("123\rs\r\r")
