@@ -164,6 +164,14 @@ pub spec fn Week.has_traded_since(self, before: Week) -> Bool {
     and @shop.orders == traded.orders
 }
 
+// The bonuses of the orders that are due today, and that the fish on ice can't fill.
+spec fn Week.bonuses_at_stake(self) -> Int {
+  @shop.orders.sum(order => {
+    is_missed = order.due == @day() and suitable_kg(@shop.stock, order) < order.kg
+    if is_missed { order.bonus } else { 0 }
+  })
+}
+
 pub spec fn Week.marked_orders(self) -> [Order] {
   @offers.filter(offer => offer.is_marked).map(offer => offer.order)
 }
@@ -244,6 +252,18 @@ pub fn Week.close_morning(edit self) {
   claim @shop.purse >= (old @shop).purse
   claim @has_traded_since(old self)
   claim @has_hearts_earned_by(old self)
+
+  // The purse gains the takings less the missed orders' bonuses, as far as the takings go.
+  claim @takings is some(takings)
+    and @forfeits() == min((old self).bonuses_at_stake(), takings.owed())
+    and @shop.purse == (old @shop).purse + takings.owed() - @forfeits()
+
+  // An order that was due is over, so it can't forfeit again. The rest keep the bonus that they
+  // showed.
+  claim every order in @shop.orders {
+    order.due != @day()
+      and any taken in (old @shop).orders { order == Order { ..taken, kg: order.kg } }
+  }
 
   // An order that has changed any hearts is over, so it can't change them again.
   claim every who: Restaurant {
