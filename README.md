@@ -34,6 +34,12 @@ still short on its due day loses two, even if part was delivered. An offer's bon
 times rate for each heart, and at 0 the restaurant leaves you for the week. Hearts aren't money, and
 don't count in "Worth to you" or the standings. Rivals are handed their orders, and have no hearts.
 
+An order that's still short on its due day also costs you a forfeit equal to its bonus, however little
+it's short by, and on Sunday too. The kilos that you did deliver are still paid for. Forfeits are kept
+back from that day's takings, the restaurants' and the counter's together, and your shop's page adds
+them up on one line. If the takings can't cover them, you're let off the rest. They count in your
+profit and the standings, but not in "Worth to you" or "They guess". Rivals pay none.
+
 For the species on the clock, the hall shows your kilos on ice, today's counter limit and this
 morning's last sale. "Last chance" names a restaurant whose order is due today and still short, when
 no later lot suits it.
@@ -69,6 +75,11 @@ make of it. If it's low they wait you out, even if they're wrong.
   an order that you had. An order that has changed them is closed, so it counts once. When offers are
   drawn, just the restaurants with a heart and no open order make one, each for a species of its own
   and with the bonus for its hearts. That each dawn's draw is given the real hearts is only tested.
+- **A forfeit is only for a missed order.** At the day's trade, your purse gains the takings less the
+  bonuses of your orders that are due that day and that your fish can't fill, or nothing if those come
+  to more. An order that was due is closed, so it can't forfeit twice, and one that stays open keeps its
+  bonus. Rivals' shops trade with nothing kept back. It's only tested that the shop's page accounts for
+  every pound, and that the standings and the last screen count the forfeits.
 - **No peeking.** Take two games that differ only in your purse, fish, orders, offers and hearts.
   After any key or beat, the rivals have done just the same in both, through winning bids, the close
   of each morning and the next dawn. You may choose differently on the page of offers, and the games
