@@ -1047,7 +1047,11 @@ test "the shop's page accounts for every pound, in any week" (seed: Seed, percen
   for _ in Day.all {
     purse = player.app.game.week.shop.purse
     while player.app.game.scene != :takings {
-      if player.app.game.scene == :bidding { player.bid_at(percent) } else { player.move_on() }
+      match player.app.game.scene {
+        :bidding => player.bid_at(percent)
+        :showing | :sold => player.app.handle(:proceed, 0s)  // Drawing these would be slow.
+        else => player.move_on()
+      }
     }
 
     amounts =
