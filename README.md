@@ -53,65 +53,65 @@ The rivals can't see your purse, but they count what you spend, and "They guess"
 make of it. If it's low they wait you out, even if they're wrong.
 
 ## What's proved
+These rules are proved of the game behind the screen. What's only tested is named beside a rule, or in
+the list at the end.
+
 - **The first bid wins.** While the clock runs, a bid that you can pay for buys the crate at the price
   that the game had ready to show, even if the next drop falls due at that instant. Any other bid buys
-  nothing. The clock never passes a rival's limit, and stops for good at a sale. A rival who wins had
-  the highest limit, and pays the clock's price. It's only tested that each beat takes off one pound,
-  and that the price you pay is the last one that was sent to the terminal.
-- **Only Enter leaves a lot.** No beat of the clock, bid or other key takes the hall off the lot that it
-  last drew, so no wait and no number of Spaces buys any other crate. That Enter does move on is only
-  tested.
+  nothing. The clock never passes a rival's limit, which is the price that it meant to bid at, and
+  stops for good at a sale. A rival who wins had the highest limit, and pays the clock's price. It's
+  only tested that the clock falls a pound at a time, and that the price you pay is the last one that
+  was sent to the terminal.
+- **Only Enter leaves a lot.** No wait and no number of Spaces buys any crate but the one that the
+  hall last drew.
 - **Nobody overspends.** The lots that a rival wins never cost more than its morning's budget, and
   its purse always covers what's left of that. You never pay more than your purse.
-- **Only a bid takes your money,** and only Space bids. No other key or beat of the clock touches
-  your purse or your fish, apart from the day's trade, which never lowers the purse, and starting a
-  new week from the last screen.
+- **Only a bid lowers your purse,** and only Space bids. Nothing else in a week touches your purse or
+  your fish but the day's trade, which never leaves you with less money, even after forfeits.
 - **You owe only what you took.** A week starts with no orders, and you never have more than three.
   Apart from the day's trade, they change only when Enter adds the marked offers, on those offers'
   terms. No offer starts marked, only its own digit marks it, and its terms don't change on the page.
-  Enter can't leave the page with nothing marked while you could take an offer. It's only tested that
-  a digit does mark, that X goes in, and that the page prints the offers' real terms.
+  Enter can't leave the page with nothing marked while you could take an offer.
 - **Hearts are earned.** They start at 3, and change only at the day's trade, by the rule above, for
-  an order that you had. An order that has changed them is closed, so it counts once. When offers are
-  drawn, just the restaurants with a heart and no open order make one, each for a species of its own
-  and with the bonus for its hearts. That each dawn's draw is given the real hearts is only tested.
-- **A forfeit is only for a missed order.** At the day's trade, your purse gains the takings less the
-  bonuses of your orders that are due that day and that your fish can't fill, or nothing if those come
-  to more. An order that was due is closed, so it can't forfeit twice, and one that stays open keeps its
-  bonus. Rivals' shops trade with nothing kept back. It's only tested that the shop's page accounts for
-  every pound, and that the standings and the last screen count the forfeits.
-- **No peeking.** Take two games that differ only in your purse, fish, orders, offers and hearts.
-  After any key or beat, the rivals have done just the same in both, through winning bids, the close
-  of each morning and the next dawn. You may choose differently on the page of offers, and the games
-  are level again once both are in the hall. They part only if you win a crate in one that you can't
-  pay for in the other. The room never notices a refused bid, and a week opens as it would if you had
-  nothing.
-- **Rivals change tactics.** They plan afresh for every lot, and every sale feeds the going price and
-  the guess at your purse. Being short for an order raises a rival's limit by at least a tenth of the
-  crate's worth, as far as that worth and its budget allow. Your seeming broke lowers it by at least a
-  tenth, unless the rival is short or money was already holding it back. Tenths are rounded down.
-- **The reasons are true.** The recap is given the very plans that the rivals bid by. A plan's steps
-  lead from the crate's worth to the limit, and each reason is given only when its rule applies. The
-  facts behind them are the rival's real orders, fish, budget and near misses, the real lots to come,
-  and the room's real going price and guess. The main reason is money if that held the rival back, and
-  otherwise the largest step apart from its usual margin. For a rival who sat out, or would take the
-  opening price, it's whatever tipped that choice. It's only tested that each tactic's pounds go
-  under its own name, that a crate's "worth" is what it would really earn, and that the recap's words
-  match the plan.
+  an order that you had. Each order counts once. When offers are drawn, just the restaurants with a
+  heart and no open order make one, each for a different species and with the bonus for its hearts.
+  It's only tested that each morning's offers come from that draw, made with the real hearts.
+- **A forfeit is only for a missed order,** one that's due that day and that your fish can't fill. The
+  day's trade adds the takings to your purse, less those orders' bonuses. If the bonuses come to more
+  than the takings, it adds nothing. No order forfeits twice, an order's bonus never changes, and
+  rivals pay no forfeits.
+- **No peeking.** Play two games that differ only in your purse, fish, orders, offers and hearts, with
+  the same keys at the same moments. The rivals do just the same in both, all week, even if you choose
+  different offers. The games part only if you win a crate in one that you can't pay for in the other.
+  The room never notices a refused bid, or what your purse held when the week began.
+- **Rivals change tactics.** They plan afresh for every lot. Every sale feeds the going price, and
+  what you pay feeds their guess at your purse. Being short for an order raises a rival's limit by at
+  least a tenth of the crate's worth to it, as far as that worth and its budget allow. Your seeming
+  broke takes at least a tenth off the limit, unless the rival is short or money was already holding it
+  back. Tenths are rounded down.
+- **The reasons are true.** The plans that are kept for the recap are the very ones that the rivals bid
+  by. A plan's steps lead from the crate's worth to the limit, and each reason is given only when its
+  rule applies. The facts behind them are real: the rival's orders, fish, budget and near misses, the
+  lots to come, the going price and the guess at your purse. The main reason is money if that held the
+  rival back, and otherwise the largest step apart from its usual margin. For a rival who sat out, or
+  would take the opening price, it's whatever tipped that choice. It's only tested that each tactic's
+  pounds go under its own name, and that a crate's "worth" is what it would really earn.
 - **Going back to the recap changes nothing.** From when the recap is first shown until you go to bed,
-  no key changes anyone's money, fish, orders or hearts, or anything else that the rest of the week is
-  played from. That R is the key that goes back is only tested.
-- **No fish goes missing, and all that's sold is paid for.** After a day's trade, every kilo of each
-  species and age is delivered, sold, spoiled or on ice. Only fish on its last day spoils, and the
-  rest ages by one day. A restaurant gets all that it wants or all that suits it, never gets the wrong
-  or too old fish, and pays the agreed price, with the bonus only for a full order. The counter sells
-  all that it has customers for, at market value. That restaurants get the oldest fish that suits
-  them, and the counter the freshest, is only tested.
+  no key changes anyone's money, fish, orders or hearts, or anything in the rest of the week.
+- **No fish goes missing, and all that's sold counts in the takings.** After a day's trade, every kilo
+  is delivered, sold, spoiled or on ice. Only fish on its last day spoils, and the rest ages by one
+  day. A restaurant gets all that it wants or all that suits it, never gets the wrong or too old fish,
+  and pays the agreed price, with the bonus only for a full order. The counter sells all that it has
+  customers for, at market value. It's only tested that restaurants get the oldest fish that suits
+  them, and the counter the freshest.
 
-Also only tested: what the harbor lands, the other terms of offers and orders, that the rivals' shops
-carry over to the next dawn, the size of their budgets, the pace and balance of the game, what the
-other keys do, and the screens, including the hall's reminders and that the rivals' row shows no
-budgets.
-
-The proofs are about a game that keeps running. Overflow and indexes are checked at run time, and it's
-only tested that play never trips those checks.
+Also only tested:
+- **All that the screens show.** That includes an offer's terms, the recap's words, that the shop's page
+  accounts for every pound, that the standings and the last screen count forfeits, and that the rivals'
+  row shows no budgets.
+- **That each key does its job,** such as that Enter moves on, a digit marks, X goes in and R goes back.
+- **The market:** what the harbor lands, the terms of offers and orders apart from an offer's bonus, the
+  size of the rivals' budgets, that their shops carry over to the next day, and the game's pace and
+  balance.
+- **That the game never crashes.** Overflow and indexes are checked as it runs, and the proofs assume
+  that play never trips those checks.
