@@ -57,3 +57,39 @@ Friday's briefing should show the whole tip, by the same rule. It lists eleven c
 - 1,200 simulated weeks with every scene and every lot's reasons drawn, at sizes from 80 by 24 up, and
   48,000 more with only the crowded pages drawn. Offers were taken at random, and bids were thrifty or
   hoarding. Nothing was cut off, and each day's purse matched a separate sum of takings and forfeits.
+
+## 2027-01-06, a second look, at dc7b79e
+
+No new bug was found. The code is the same as in the review above, so its two bugs are still open.
+
+### For the owner to decide
+All three were played on the built program at 80 by 24. Lots that aren't named are sat out.
+- **Some offers can't be filled, whatever the player buys.** With `--seed 120`, Monday's offer 1 is for
+  9 kg of prime cod, due today, and the only crate that suits it is lot 3, of 8 kg. Take it and win that
+  lot, and the order is missed at 8/9 kg, for a £12 forfeit and two hearts. NOTES.md promises only that
+  one crate suits an offer, and the page does show both weights, but it gives no warning. Of 3,725
+  offers, 88 were due that day and asked for more than the ice and the whole catch could supply.
+- **Letting forfeits off can turn a good buy into a loss.** This bears on NOTES.md's open question. With
+  `--seed 21`, take offers 1 and 4, and buy Monday's lot 10 at £50, where the clock says "You'd make £4".
+  Take no more offers, and the week ends at £110. Without that crate it ends at £121. The same orders are
+  missed either way, but only the player who sold some fish pays the £15. The ticket does leave forfeits
+  out of "Worth to you", but here it's the purchase itself that brings them on.
+- **Alt-Q loses the week in one keystroke.** In the hall, under tmux, it ends the program at once, with
+  no pause to warn of it. A terminal sends it as Esc and Q, which are README.md's keys to pause and quit.
+
+### What else was tried
+- 160 whole weeks (seeds 100 to 259, every second one reached by N) on the built program in real time,
+  with offers taken at random and 1,170 crates bought. A separate model, which read only the screen and
+  sold a kilo at a time, agreed with every "Worth to you", "They guess", "Last chance", purse, bonus,
+  heart and "Suitable" line, and with what spoiled and what was kept.
+- The recap of all 10,624 lots in those weeks, against what the hall had shown. Each rival's sums added
+  up to its limit, and the highest limit won at the right price whenever the player didn't bid. The going
+  prices, near misses, kilos to come and guesses at the purse were right, and a budget that was quoted
+  twice fell by just what its rival had paid. Rivals' orders are hidden, so a crate's worth to a rival
+  wasn't checked.
+- The pace: a crate is on show for 3 seconds, and a clock that opened at £306 drew every pound on time,
+  even with Space held over the purse. It keeps time at 400 by 120, and runs slow at 1000 by 300. After
+  12 seconds under SIGSTOP, Space paid the price on the screen.
+- Function keys, pasted text, Ctrl-Space, a held Enter, and keys pressed while the window was too small.
+  None bought a crate or lost an offer.
+- Four signals, closing the terminal, NO_COLOR, TERM=dumb, a terminal of 1 by 1, and odd arguments.
