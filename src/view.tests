@@ -1063,3 +1063,57 @@ test "the shop's page accounts for every pound, in any week" (seed: Seed, percen
     player.press("\r")
   }
 }
+
+// Takes no more offers, buys nothing more, and ends on the last screen.
+fn Player.sit_out_the_week(edit self) { @press("xs\r".repeat(120)) }
+
+test "forfeits that no takings cover stay owed, and count against the profit to the end" {
+  var player = at_the_offers(21)
+  player.press("14\r")
+  player.sit_out_the_rest()
+  player.press("\r\r")
+  expect player.shows("5. You        -£15") and player.shows("4. Morag      -£13")
+  expect player.screen.count("3 → 1, missed") == 2 and not player.shows("Forfeits")
+  expect player.accounts().last() == "Your purse is now £121 +£0"
+  expect player.number_after("Still owed £") == 15
+
+  player.sit_out_the_week()
+  expect player.shows("leave with £121.") and player.number_after("Still owed £") == 15
+  expect player.shows("You finish behind") and player.shows("5. You            -£15")
+}
+
+test "a crate that would make £4 leaves the player £4 better off, even with orders missed" {
+  var player = at_the_offers(21)
+  player.buy_one_lot("14\r", 10, 50)
+  expect player.accounts().has("Forfeits -£15") and not player.shows("Still owed")
+  expect player.number_after("Your purse is now £") == 80
+
+  player.sit_out_the_week()
+  expect player.shows("leave with £110.") and not player.shows("Still owed")
+  expect player.shows("5. You            -£11")
+}
+
+test "what one day's takings can't cover is kept back from the next day's" {
+  var player = at_the_offers(21)
+  player.buy_one_lot("14\r", 7, 20)
+  for _ in 0..=3 {
+    expect player.accounts()[2..] == [
+      "Counter 4 kg +£12",
+      "Forfeits -£12",
+      "Paid at the auction -£20",
+      "Your purse is now £101 -£20",
+    ]
+    expect player.number_after("Still owed £") == 3 and player.shows("You        -£23")
+    player.press("r\r")
+  }
+
+  player.press("\r\r")
+  player.buy_one_lot("x", 1, 81)
+  expect player.accounts() == [
+    "Counter 4 kg +£12",
+    "Forfeits -£3",
+    "Paid at the auction -£81",
+    "Your purse is now £29 -£72",
+  ]
+  expect player.shows("You        -£92") and not player.shows("Still owed")
+}
