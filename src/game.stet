@@ -142,6 +142,13 @@ pub fn Game.handle(edit self, input: Input) {
     (old self).restarts_on(input) or @week.shop.holds_same_as(before.shop)
   }
 
+  // A missed order costs the profit its bonus at that trade, whatever is sold, and never again.
+  claim if before.takings is none and @week.takings is not none {
+    @week.has_profit_earned_by(before)
+  } else {
+    (old self).restarts_on(input) or @week.shop.profit() == before.shop.profit()
+  }
+
   // Apart from that trade, the orders change only when Enter takes the marked offers.
   claim if (old self).is_choosing() and input == :proceed {
     @week.shop.orders == before.shop.orders + before.marked_orders()

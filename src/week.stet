@@ -164,6 +164,12 @@ pub spec fn Week.has_traded_since(self, before: Week) -> Bool {
     and @shop.orders == traded.orders
 }
 
+// The profit has gained all the day's takings, and lost the whole bonus of each missed order.
+pub spec fn Week.has_profit_earned_by(self, before: Week) -> Bool {
+  @takings is some(takings)
+    and @shop.profit() == before.shop.profit() + takings.owed() - before.bonuses_at_stake()
+}
+
 // The bonuses of the orders that are due today, and that the fish on ice can't fill.
 spec fn Week.bonuses_at_stake(self) -> Int {
   @shop.orders.sum(order => {
@@ -252,6 +258,7 @@ pub fn Week.close_morning(edit self) {
   claim @shop.purse >= (old @shop).purse
   claim @has_traded_since(old self)
   claim @has_hearts_earned_by(old self)
+  claim @has_profit_earned_by(old self)
 
   // The purse gains the takings less the missed orders' bonuses, as far as the takings go.
   claim @takings is some(takings)
