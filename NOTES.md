@@ -1,12 +1,5 @@
 # Notes
 
-## Open question
-Should forfeits that come to more than the day's takings be paid from my purse? The ticket says that a
-forfeit equals the bonus, and that it's kept back from the takings, but not what happens when they fall
-short. Rule 2 says that only a bid takes money from my purse, so the game keeps back all the takings
-and lets me off the rest. The catch is that a missed order costs no money on a day when I sell nothing.
-Charging the rest would mean changing rule 2, and deciding what happens when the purse is empty too.
-
 ## Rules that must always hold
 1. The first bid wins the crate, at the price that's on the screen at that moment.
 2. Nobody overspends: a rival stays within the morning's budget, and I stay within my purse.
@@ -17,16 +10,16 @@ Charging the rest would mean changing rule 2, and deciding what happens when the
 4. The recap tells the truth: the reasons that it gives are the ones that set each rival's price.
 5. Rivals change tactics after every lot. They jump earlier when they're running short, and wait
    me out when I seem broke.
-6. Every kilo that I win is sold, kept on ice or spoiled, and I'm paid for all that's sold, less that
-   day's forfeits.
+6. Every kilo that I win is sold, kept on ice or spoiled, and I'm paid for all that's sold, less the
+   forfeits that I owe.
 7. Without an Enter from me, the hall never leaves the lot that it's on, so no wait and no number of
    Spaces buys any other crate.
 8. Going back to the recap, however often, changes nobody's money, fish, orders or hearts, and
    nothing in the rest of the week.
 9. I owe only the orders that I took, on just the terms shown, and never more than three at once.
 10. Hearts change only when an order that I took is filled or missed, and once for each order.
-11. I pay a forfeit only for an order that I took and missed, never twice, and never more than the
-    bonus that it showed.
+11. Each order that I take and miss lowers my profit by exactly the bonus that it showed, once,
+    whatever I sell. There's no other forfeit.
 12. The shop's page accounts for every pound that my purse gained or lost that day.
 
 ## Other rules that a player would notice
@@ -60,9 +53,10 @@ Charging the rest would mean changing rule 2, and deciding what happens when the
   and one that's short on its due day loses two, down to 0. At 0 it makes no more offers that week.
 - An order of mine that's short on its due day, by however little, forfeits its whole bonus. The day's
   forfeits are kept back from the restaurants' and the counter's takings together, on Sunday too.
-  What those can't cover is let off, and isn't carried to another day.
-- The "Forfeits" line shows what was really kept back, so there's none on a day with no takings.
-- "Worth to you" and "They guess" leave forfeits out.
+  What those can't cover stays owed, without interest, and is kept back from later days' takings.
+- The "Forfeits" line shows what was really kept back that day, old and new together, so there's none
+  on a day with no takings. "Still owed" is under the standings on the shop's page, apart from its sums.
+- "Worth to you" and "They guess" leave forfeits out, whether they're paid or owed.
 - The hall's "on ice" for the species on the clock counts every freshness. Its "last sale" is to any
   buyer, and is the lot on the clock once that's sold. A withdrawn crate isn't a sale.
 - "Last chance" shows from when the crate goes on show until it's sold or withdrawn, even if the crate

@@ -37,8 +37,10 @@ don't count in "Worth to you" or the standings. Rivals are handed their orders, 
 An order that's still short on its due day also costs you a forfeit equal to its bonus, however little
 it's short by, and on Sunday too. The kilos that you did deliver are still paid for. Forfeits are kept
 back from that day's takings, the restaurants' and the counter's together, and your shop's page adds
-them up on one line. If the takings can't cover them, you're let off the rest. They count in your
-profit and the standings, but not in "Worth to you" or "They guess". Rivals pay none.
+them up on one line. What the takings can't cover stays owed, without interest, and is kept back from
+the following days' takings. It never comes out of your purse or limits a bid, and the shop's page and
+the last screen show it as "Still owed". Paid or owed, a forfeit counts at once in your profit, the
+standings and the last screen's verdict, but not in "Worth to you" or "They guess". Rivals pay none.
 
 For the species on the clock, the hall shows your kilos on ice, today's counter limit and this
 morning's last sale. "Last chance" names a restaurant whose order is due today and still short, when
@@ -76,10 +78,11 @@ the list at the end.
   an order that you had. Each order counts once. When offers are drawn, just the restaurants with a
   heart and no open order make one, each for a different species and with the bonus for its hearts.
   It's only tested that each morning's offers come from that draw, made with the real hearts.
-- **A forfeit is only for a missed order,** one that's due that day and that your fish can't fill. The
-  day's trade adds the takings to your purse, less those orders' bonuses. If the bonuses come to more
-  than the takings, it adds nothing. No order forfeits twice, an order's bonus never changes, and
-  rivals pay no forfeits.
+- **A missed order costs just its bonus, once,** whatever you sell. It's missed if it's due that day and
+  your fish can't fill it. The day's trade raises your profit by the takings, less those orders'
+  bonuses. They're added to what you owe, which is kept back from the takings as far as those go, and
+  the rest of the takings goes into your purse. A week starts with nothing owed, and nothing but that
+  trade changes what you owe. An order's bonus never changes, and rivals pay no forfeits.
 - **No peeking.** Play two games that differ only in your purse, fish, orders, offers and hearts, with
   the same keys at the same moments. The rivals do just the same in both, all week, even if you choose
   different offers. The games part only if you win a crate in one that you can't pay for in the other.

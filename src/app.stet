@@ -54,9 +54,10 @@ pub fn App.bid(edit self, now: Duration) {
     identical(@game.week, (old @game).week)
   }
 
-  // It leaves the orders and hearts as they were on the screen.
+  // It leaves the orders, the debt and the hearts as they were on the screen.
   claim identical(@game.week, (old @game).week)
     or (@game.week.shop.orders == shown.week.shop.orders
+      and @game.week.shop.debt == shown.week.shop.debt
       and @game.week.has_same_hearts_as(shown.week))
 
   // Nor does a bid move the hall on.

@@ -153,7 +153,7 @@ pub fn Game.handle(edit self, input: Input) {
   claim if (old self).is_choosing() and input == :proceed {
     @week.shop.orders == before.shop.orders + before.marked_orders()
   } else if (old self).restarts_on(input) and not (old @is_paused) {
-    @week.shop.orders.is_empty()
+    @week.shop.orders.is_empty() and @week.shop.debt == 0
   } else if before.takings is not none or @week.takings is none {
     @week.shop.orders == before.shop.orders
   }

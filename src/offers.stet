@@ -9,9 +9,9 @@ import ./shop { Order }
 import ./week { Week }
 
 const help = """
-  A filled order gains a heart, up to 5. One that's short when due loses two,
-  and you forfeit its whole bonus out of that day's takings, as far as they go.
-  Each heart adds 5% to an offer's bonus. At 0, they leave you for the week.
+  A filled order gains a heart, up to 5. One that's short when due loses two and
+  forfeits its whole bonus: that's off your profit at once, and stays owed until
+  takings cover it. Each heart adds 5% to a bonus. At 0, they go for the week.
   Hearts aren't money, and don't count in "Worth to you" or the standings.
   """
 

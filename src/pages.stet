@@ -85,7 +85,11 @@ pub fn takings(week: Week) {
     })
 
     ui.column(width: :fixed(24), () => {
-      ui.panel("Profit so far", padding: (2, 1), border_style: look.frame, () => standings(week))
+      ui.panel("Profit so far", padding: (2, 1), border_style: look.frame, () => {
+        standings(week)
+        debt_row(week)
+      })
+
       ui.panel("Hearts", height: :fill, padding: (2, 1), border_style: look.frame, () => {
         for who in Restaurant.all {
           hearts_row(week, who)
@@ -113,11 +117,10 @@ fn accounts(week: Week, day: Takings) {
 
   counter = day.counter.sum(sold => sold.market_value())
   entry([run("Counter      {shop.total_kg(day.counter)} kg")], look.signed_pounds(counter))
-  forfeits = week.forfeits()
-  if forfeits > 0 { entry([run("Forfeits", look.bad)], "-£{forfeits}") }
+  if week.kept_back > 0 { entry([run("Forfeits", look.bad)], "-£{week.kept_back}") }
   entry([run("Paid at the auction")], "-£{week.spent()}")
   ui.separator()
-  gain = day.pounds() - forfeits - week.spent()
+  gain = day.pounds() - week.kept_back - week.spent()
   ui.row(() => {
     ui.label("Your purse is now £{week.shop.purse}", style: look.strong, width: :fill)
     ui.label(look.signed_pounds(gain), style: look.gain_style(gain))
@@ -152,6 +155,7 @@ pub fn result(week: Week) {
     ui.label(verdict(week), style: look.notice, align: :center)
     purses = "You came with £{week.shop.opening_purse}, and leave with £{week.shop.purse}."
     ui.label(purses, align: :center)
+    debt_row(week)
     ui.row(height: :fit, padding: (0, 1), () => {
       ui.spacer()
       ui.column(width: :fixed(22), () => standings(week))
@@ -182,6 +186,13 @@ fn standings(week: Week) {
       [run("{place + 1}. "), look.buyer_name(standing.buyer)],
       look.signed_pounds(standing.profit),
     )
+  }
+}
+
+fn debt_row(week: Week) {
+  debt = week.shop.debt
+  if debt > 0 {
+    ui.label("Still owed £{debt}", style: look.bad, align: :center)
   }
 }
 

@@ -32,11 +32,9 @@ pub fn hearts_after(hearts: Hearts, delivery: Delivery, today: Day) -> Hearts {
   if delivery.is_missed(today) { max(hearts - hearts_for_missing, 0) } else { hearts }
 }
 
-// What's kept back from the day's takings: the bonus of each missed order. Only a bid may take
-// money from the purse, so whatever the takings can't cover is let off.
+// The whole bonus of each order that was missed today.
 pub fn forfeits(takings: Takings, today: Day) -> Pounds {
-  bonuses = takings.deliveries.sum(sent => if sent.is_missed(today) { sent.order.bonus } else { 0 })
-  min(bonuses, takings.pounds())
+  takings.deliveries.sum(sent => if sent.is_missed(today) { sent.order.bonus } else { 0 })
 }
 
 // `order` is what the player would owe by taking the offer.

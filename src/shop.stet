@@ -92,6 +92,8 @@ spec fn demand(species: Species, day: Day) -> Int { species.counter_kg * day.tra
 pub type Shop {
   pub readonly opening_purse: Pounds,
   pub readonly purse: Pounds,
+  // The forfeits that the takings haven't covered yet.
+  pub readonly debt: Pounds = 0,
   pub readonly stock: List<Crate> = [],
   pub readonly orders: List<Order> = [],
 }
@@ -106,11 +108,14 @@ spec fn has_one_per_species(orders: [Order]) -> Bool {
 
 pub fn Shop.new(purse: Pounds) -> Shop { Shop { opening_purse: purse, purse } }
 
-pub fn Shop.profit(self) -> Int { @purse - @opening_purse }
+pub fn Shop.profit(self) -> Int { @purse - @debt - @opening_purse }
 
 // The same money and the same fish, whatever the orders.
 pub spec fn Shop.holds_same_as(self, other: Shop) -> Bool {
-  @purse == other.purse and @opening_purse == other.opening_purse and @stock == other.stock
+  @purse == other.purse
+    and @debt == other.debt
+    and @opening_purse == other.opening_purse
+    and @stock == other.stock
 }
 
 pub fn Shop.take_order(edit self, take order: Order) {
@@ -123,7 +128,7 @@ pub fn Shop.buy(edit self, crate: Crate, price: Pounds) {
   proved require price <= @purse
   claim @purse == old @purse - price
   claim @stock == old @stock + [crate]
-  claim @orders == old @orders and @opening_purse == old @opening_purse
+  claim @orders == old @orders and @debt == old @debt and @opening_purse == old @opening_purse
 
   @purse -= price
   @stock.push(crate)
@@ -159,7 +164,7 @@ pub fn Shop.trade(edit self, day: Day) -> Takings {
 
   // The shop is paid for all that it sold, and for nothing else.
   claim @purse == old @purse + result.owed()
-  claim @purse >= old @purse and @opening_purse == old @opening_purse
+  claim @purse >= old @purse and @debt == old @debt and @opening_purse == old @opening_purse
 
   // Each order gets all that it wants, or else all on the ice that suits it.
   claim result.deliveries.size == (old @orders).size
@@ -205,11 +210,17 @@ pub fn Shop.trade(edit self, day: Day) -> Takings {
   takings
 }
 
-// This is apart from `trade`, since rivals pay no forfeits and an appraisal leaves them out.
-pub fn Shop.pay_forfeits(edit self, pounds: Pounds) {
-  proved require pounds <= @purse
+// Adds the day's forfeits to the debt, and pays off what it can from the takings, which are in the
+// purse by now. Returns what it paid. This is apart from `trade`, since rivals pay no forfeits and
+// an appraisal leaves them out.
+pub fn Shop.pay_forfeits(edit self, forfeits: Pounds, takings: Pounds) -> Pounds {
+  proved require takings <= @purse
 
-  @purse -= pounds
+  owed = @debt + forfeits
+  paid = min(owed, takings)
+  @purse -= paid
+  @debt = owed - paid
+  paid
 }
 
 // This is `Shop.trade` in a form that claims can call.

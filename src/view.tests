@@ -348,7 +348,9 @@ test "nothing is cut off on the smallest screen, in any week" (seed: Seed, perce
 
   week = player.app.game.week
   expect player.number_after("leave with £") == week.shop.purse
-  expect player.shows("You finish ahead") == (week.shop.purse > week.shop.opening_purse)
+  debt = player.number_after("Still owed £") else 0
+  expect debt == week.shop.debt
+  expect player.shows("You finish ahead") == (week.shop.purse - debt > week.shop.opening_purse)
   expect player.shows("ahead of them all") == (player.shows("1. You") and week.shop.profit() > 0)
 }
 
@@ -864,7 +866,12 @@ test "the page of offers explains the hearts" {
 
 test "the page of offers explains the forfeit" {
   player = at_the_offers(21)
-  expect player.shows("you forfeit its whole bonus out of that day's takings, as far as they go.")
+  expect player.screen.words()
+    .list()
+    .join(" ")
+    .contains(
+      "forfeits its whole bonus: that's off your profit at once, and stays owed until takings cover"
+    )
   expect not player.shows("…")
 }
 
@@ -899,7 +906,7 @@ test "a missed order costs its hearts once, however often the recap is read" {
   expect player.shows("Wednesday's offers") and player.shows("2 Salt & Rye   ♥♡♡♡♡  Offer")
 }
 
-test "a player who sits out the week changes only their hearts by taking offers" {
+test "a player who sits out the week changes neither the rivals nor their purse by taking offers" {
   (keys, hearts) = each(("x", "♥♥♥♡♡"), ("1234\r", "♡♡♡♡♡"))
   var player = at_the_offers(21), prices = List<Int>(), departures = 0
   while player.app.game.scene != :week_over {
@@ -1021,26 +1028,6 @@ test "a forfeit waits for the due day, and is paid once, however often the recap
   expect takings > 0 and week.shop.purse == 62 - week.spent() + takings
 }
 
-test "the line of forfeits shows only what the takings could cover" {
-  var player = at_the_offers(21)
-  player.buy_one_lot("14\r", 7, 20)
-  expect player.accounts()[2..] == [
-    "Counter 4 kg +£12",
-    "Forfeits -£12",
-    "Paid at the auction -£20",
-    "Your purse is now £101 -£20",
-  ]
-}
-
-test "with no takings, a missed order costs only its hearts" {
-  var player = at_the_offers(21)
-  player.press("14\r")
-  player.sit_out_the_rest()
-  player.press("\r\r")
-  expect player.screen.count("3 → 1, missed") == 2 and not player.shows("Forfeits")
-  expect player.number_after("Your purse is now £") == 121
-}
-
 test "the shop's page accounts for every pound, in any week" (seed: Seed, percent: Boldness) {
   set_time_limit(120s)
   var player = at_the_offers(seed)
@@ -1060,6 +1047,8 @@ test "the shop's page accounts for every pound, in any week" (seed: Seed, percen
     expect amounts.last() == gain and amounts[..amounts.size - 1].sum() == gain
     expect player.number_after("Your purse is now £") == purse + gain
     expect not player.accounts().has("Forfeits -£0")
+    debt = player.app.game.week.shop.debt
+    expect player.number_after("Still owed £") == if debt > 0 { debt } else { none }
     player.press("\r")
   }
 }

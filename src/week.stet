@@ -26,6 +26,8 @@ pub type Week {
   pub readonly auction: Auction,
   // What the player's shop sold, once today's auction has closed.
   pub readonly takings: Takings? = none,
+  // What was kept back from those takings for missed orders, today's and earlier days' together.
+  pub readonly kept_back: Pounds = 0,
 }
   // The player never owes more than three orders, and wouldn't by taking the marked offers.
   claim @shop.orders.size + @offers.count(offer => offer.is_marked) <= 3
@@ -60,6 +62,7 @@ pub fn Week.new(seed: Seed) -> Week {
 
   // Nothing is owed or held against the player yet.
   claim result.shop.orders.is_empty() and every who: Restaurant { result.hearts(who) == 3 }
+  claim result.shop.debt == 0
 
   var rng = dice(seed, :monday, :opening_purse)
   first_dawn(seed, Shop.new(rng.between(120, 170)))
@@ -148,17 +151,15 @@ pub spec fn Week.has_hearts_earned_by(self, before: Week) -> Bool {
   }
 }
 
-// What was kept back from today's takings for missed orders.
-pub fn Week.forfeits(self) -> Pounds {
-  takings = @takings else return 0
-  restaurants.forfeits(takings, @day())
-}
-
-// The shop is as the day's trade left it, except that the forfeits have come out of its purse.
+// The shop is as the day's trade left it, except that forfeits have been kept back from its
+// takings, as far as those go. The rest stays owed.
 pub spec fn Week.has_traded_since(self, before: Week) -> Bool {
   (traded, takings) = after_trading(before.shop, before.day())
+  owed = before.shop.debt + before.bonuses_at_stake()
   @takings == takings
-    and @shop.purse == traded.purse - @forfeits()
+    and @kept_back == min(owed, takings.owed())
+    and @shop.debt == owed - @kept_back
+    and @shop.purse == traded.purse - @kept_back
     and @shop.opening_purse == traded.opening_purse
     and @shop.stock == traded.stock
     and @shop.orders == traded.orders
@@ -260,10 +261,8 @@ pub fn Week.close_morning(edit self) {
   claim @has_hearts_earned_by(old self)
   claim @has_profit_earned_by(old self)
 
-  // The purse gains the takings less the missed orders' bonuses, as far as the takings go.
-  claim @takings is some(takings)
-    and @forfeits() == min((old self).bonuses_at_stake(), takings.owed())
-    and @shop.purse == (old @shop).purse + takings.owed() - @forfeits()
+  // The purse gains the takings, less what's kept back.
+  claim @takings is some(takings) and @shop.purse == (old @shop).purse + takings.owed() - @kept_back
 
   // An order that was due is over, so it can't forfeit again. The rest keep the bonus that they
   // showed.
@@ -278,8 +277,9 @@ pub fn Week.close_morning(edit self) {
   }
 
   @auction.close()
-  @takings = @shop.trade(@day())
-  @shop.pay_forfeits(@forfeits())
+  takings = @shop.trade(@day())
+  @kept_back = @shop.pay_forfeits(restaurants.forfeits(takings, @day()), takings.pounds())
+  @takings = takings
 }
 
 // Returns none after Sunday.

@@ -61,7 +61,7 @@ test "every pound is accounted for, and no rival overspends" (seed: Seed, percen
     week.play_morning(percent)
     mornings += 1
     takings = week.takings else panic("the morning has closed")
-    expect week.shop.purse == purse - week.spent() + takings.pounds() - week.forfeits()
+    expect week.shop.purse == purse - week.spent() + takings.pounds() - week.kept_back
     for seat, rival in week.auction.rivals {
       won = week.auction.lots().filter(lot => lot.outcome == :won_by_rival(seat))
       expect won.sum(lot => lot.price) == rival.spent and rival.spent <= rival.budget
@@ -356,6 +356,7 @@ test "orders, hearts and forfeits agree with a plain ledger all week" (
   keys: [[Restaurant; 5]; 7],
 ) {
   var week = Week.new(seed), hearts: List<Int> = [3, 3, 3, 3], owed = List<Order>()
+  var debt = 0
   names = ["Grand Hotel", "Salt & Rye", "Chez Odile", "The Net Loft"]
   for day in Day.all {
     offered = week.offers.map(offer => offer.order)
@@ -381,7 +382,7 @@ test "orders, hearts and forfeits agree with a plain ledger all week" (
     expect week.shop.orders == owed and week.all_hearts() == hearts
 
     var ice = copy week.shop.stock, still_owed = List<Order>(), missed_bonuses = 0
-    purse = week.shop.purse
+    (purse, profit) = (week.shop.purse, week.shop.profit())
     week.play_morning(percent)
     ice += week.auction.lots().filter(lot => lot.outcome == :won_by_player).map(lot => lot.crate)
     for order in owed {
@@ -402,7 +403,10 @@ test "orders, hearts and forfeits agree with a plain ledger all week" (
     }
 
     takings = week.takings?.pounds() else panic("the morning has closed")
-    expect week.shop.purse == purse - week.spent() + max(takings - missed_bonuses, 0)
+    expect week.shop.purse == purse - week.spent() + max(takings - debt - missed_bonuses, 0)
+    debt = max(debt + missed_bonuses - takings, 0)
+    expect week.shop.debt == debt
+    expect week.shop.profit() == profit - week.spent() + takings - missed_bonuses
 
     owed = still_owed
     expect week.shop.orders == owed and week.all_hearts() == hearts
@@ -429,22 +433,22 @@ fn after_trade(day: Day, orders: [Order], stock: [Crate]) -> Week {
   week
 }
 
-// The forfeit and the purse's gain, with this much crab for an order of 4 kg at £9 and a £5 bonus.
+// What's kept back and the profit, with this much crab for an order of 4 kg at £9 and a £5 bonus.
 fn crab_trade(kg: Size, today: Day, due: Day) -> (Int, Int) {
   week = after_trade(today, [small_order("Salt & Rye", :crab, 5, due)], [fresh(:crab, kg)])
-  (week.forfeits(), week.shop.profit())
+  (week.kept_back, week.shop.profit())
 }
 
 test crab_trade {
   3, :monday, :monday  => (5, 22)
   4, :monday, :monday  => (0, 41)
   1, :monday, :monday  => (5, 4)
-  0, :monday, :monday  => (0, 0)
+  0, :monday, :monday  => (0, -5)
   3, :monday, :tuesday => (0, 27)
   3, :sunday, :sunday  => (5, 22)
 }
 
-// The forfeits and the purse's gain, when two orders are missed and the takings are £9 from a
+// What's kept back and the profit, when two orders are missed and the takings are £9 from a
 // restaurant and £7 at the counter.
 fn two_misses(bonus: Pounds, other_bonus: Pounds) -> (Int, Int) {
   orders = [
@@ -452,21 +456,39 @@ fn two_misses(bonus: Pounds, other_bonus: Pounds) -> (Int, Int) {
     small_order("Chez Odile", :plaice, other_bonus, :monday),
   ]
   week = after_trade(:monday, orders, [fresh(:crab, 1), fresh(:cod, 1)])
-  (week.forfeits(), week.shop.profit())
+  (week.kept_back, week.shop.profit())
 }
 
 test two_misses {
   0, 0  => (0, 16)
   5, 10 => (15, 1)
   5, 11 => (16, 0)
-  5, 12 => (16, 0)
-  90, 0 => (16, 0)
+  5, 12 => (16, -1)
+  90, 0 => (16, -74)
 }
 
-test "a forfeit that the takings couldn't cover isn't charged the next day" {
-  var week = after_trade(:monday, [small_order("Salt & Rye", :crab, 5, :monday)], []).tomorrow()
+test "a debt waits for takings without interest, and is kept back together with new forfeits" {
+  var week = after_trade(:monday, [small_order("Salt & Rye", :crab, 15, :monday)], []).tomorrow()
+  _ = week.deliver_crab(0)
+  expect (week.kept_back, week.shop.debt, week.shop.purse) == (0, 15, 300)
+
+  week = week.tomorrow()
   _ = week.deliver_crab(1)
-  expect week.forfeits() == 0 and week.shop.purse == 300 + 10
+  expect (week.kept_back, week.shop.debt, week.shop.purse) == (10, 5, 300)
+
+  week = week.tomorrow()
+  week.drop_offers()
+  week.shop.take_order(small_order("Chez Odile", :cod, 2, :thursday))
+  _ = week.deliver_crab(1)
+  expect (week.kept_back, week.shop.debt, week.shop.purse) == (5 + 2, 0, 303)
+}
+
+test "a debt neither limits a bid nor changes what a crate is worth" {
+  var week = after_trade(:monday, [small_order("Salt & Rye", :crab, 900, :monday)], []).tomorrow()
+  lot = week.auction.lot
+  expect week.shop.debt > week.shop.purse
+  expect week.shop.appraise(lot.crate, :tuesday) == Shop.new(300).appraise(lot.crate, :tuesday)
+  expect week.bid() and week.shop.purse == 300 - lot.price and week.shop.debt == 900
 }
 
 test "the last screen counts Sunday's forfeit" {
@@ -477,6 +499,16 @@ test "the last screen counts Sunday's forfeit" {
   expect screen.contains("leave with £322.")
   place = week.auction.rivals.count(rival => rival.shop.profit() > 22) + 1
   expect screen.contains("{place}. You            +£22")
+}
+
+test "the last screen counts a forfeit that Sunday's takings can't cover" {
+  week = after_trade(:sunday, [small_order("Salt & Rye", :crab, 5, :sunday)], [])
+  var session = ui.Session.new((80, 22))
+  screen =
+    session.render((edit provider) => with ui.View = edit provider { pages.result(week) }).text()
+  expect screen.contains("leave with £300.") and screen.contains("Still owed £5 ")
+  expect screen.contains("You finish behind") and screen.contains("You             -£5")
+  expect not screen.contains("…")
 }
 
 test "three orders and a forfeit leave the shop's page seven rows for its fish" {
