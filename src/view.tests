@@ -1106,3 +1106,31 @@ test "what one day's takings can't cover is kept back from the next day's" {
   ]
   expect player.shows("You        -£92") and not player.shows("Still owed")
 }
+
+// The numbers of the restaurants whose rows have the warning.
+fn Player.hopeless_offers(self) -> List<Int> {
+  Restaurant.all
+    .filter(who => @rows_from("{who.key} {who.title}").contains("Can't be filled"))
+    .map(who => Int(who) + 1)
+}
+
+test "an offer that can't be filled says so, marked or not, and can still be taken" {
+  var player = at_the_offers(120)
+  for keys in ["", "1"] {
+    player.press(keys)
+    expect player.hopeless_offers() == [1] and not player.shows("…")
+    expect player.rows_from("Grand Hotel").contains("9 kg cod ●●●●")
+    expect player.rows_from("Grand Hotel").contains("Suitable: 0 kg on ice, lot 3 ")
+  }
+
+  expect player.marks() == [1]
+  player.press("\r")
+  expect player.shows("Lot 1 of 10") and player.shows("Grand Hotel  Cod        0/9kg")
+}
+
+test "an offer has no warning if there's just enough for it, or if it isn't due today" {
+  (seed, number, terms) = each((101, 3, "7 kg crab"), (117, 2, "10 kg mackerel"))
+  player = at_the_offers(seed)
+  expect player.rows_from("[ ] {number} ").contains(terms)
+  expect not player.hopeless_offers().has(number)
+}
