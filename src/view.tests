@@ -1,7 +1,9 @@
 // These play the game through its real view, on a Session in place of a terminal.
 import ./calendar { Day }
 import ./fish { Species }
+import ./game { Scene }
 import ./pixels
+import ./shop { Order, Shop }
 import ./week { Seed }
 
 type Player { app: App, session: ui.Session, screen: Text = "" }
@@ -1133,4 +1135,48 @@ test "an offer has no warning if there's just enough for it, or if it isn't due 
   player = at_the_offers(seed)
   expect player.rows_from("[ ] {number} ").contains(terms)
   expect not player.hopeless_offers().has(number)
+}
+
+// Plays on to this scene without drawing the ones between. It takes every offer that it can, and
+// bids at this share of each crate's market value, whatever the shop needs.
+fn Player.hoard_until(edit self, scene: Scene, percent: Int) {
+  var time = 1h
+  while @app.game.scene != scene {
+    time += 1s
+    lot = @app.game.week.auction.lot
+    if @app.game.scene == :bidding {
+      if lot.price * 100 <= lot.crate.market_value() * percent { @app.bid(time) }
+      @app.handle(:beat, time)
+    } else {
+      for who in Restaurant.all { @app.handle(:mark(who), time) }
+      @app.handle(:proceed, time)
+    }
+  }
+
+  @draw()
+}
+
+// Whether today's trade would miss this order even if the player were given the whole catch.
+fn is_sure_to_be_missed(week: Week, order: Order) -> Bool {
+  var best = Shop.new(0)
+  best.take_order(order)
+  for crate in week.shop.stock + week.auction.crates_left() { best.buy(crate, 0) }
+  best.trade(week.day()).deliveries[0].is_missed(week.day())
+}
+
+test "just the offers that are sure to be missed have a warning, in any week" (
+  seed: Seed,
+  percent: Boldness,
+) {
+  var player = at_the_offers(seed)
+  for _ in Day.all {
+    player.hoard_until(:offers, percent)
+    week = player.app.game.week
+    doomed = week.offers.filter(offer => is_sure_to_be_missed(week, offer.order))
+    expect player.hopeless_offers()
+      == Restaurant.all
+        .filter(who => doomed.any(offer => who.placed(offer.order)))
+        .map(who => Int(who) + 1)
+    player.hoard_until(:takings, percent)
+  }
 }
