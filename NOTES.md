@@ -49,6 +49,7 @@
   goes in with none. The digits and X do nothing on other screens or while paused.
 - Keys that are typed ahead count on that page too, so a digit and an Enter pressed blind take an offer.
 - An offer's "on ice" is all the kilos that suit it, even if that's more than it asks for.
+- "Can't be filled" is only for offers, so an open order never says it. It ignores prices and the purse.
 - A restaurant starts each week with 3 hearts. At the day's trade, a filled order gains one, up to 5,
   and one that's short on its due day loses two, down to 0. At 0 it makes no more offers that week.
 - An order of mine that's short on its due day, by however little, forfeits its whole bonus. The day's

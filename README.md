@@ -27,7 +27,9 @@ pay less than the price shown, or come too late, and an Enter that's pressed bli
 
 Before the hall, each restaurant that has a heart and no open order makes you an offer. You can owe
 three orders at most. An offer that you leave costs nothing, and one that you take can't be given
-back. Enter does nothing there until you mark one, unless there's none that you can take.
+back. Enter does nothing there until you mark one, unless there's none that you can take. An offer
+says "Can't be filled" if it's due today and asks for more than all that suits it, on your ice and in
+today's catch together. You may still take it.
 
 Each restaurant starts the week with 3 hearts. An order that you fill gains one, up to 5. One that's
 still short on its due day loses two, even if part was delivered. An offer's bonus is 5% of kilos
@@ -109,9 +111,9 @@ the list at the end.
   them, and the counter the freshest.
 
 Also only tested:
-- **All that the screens show.** That includes an offer's terms, the recap's words, that the shop's page
-  accounts for every pound, that the standings and the last screen count forfeits, and that the rivals'
-  row shows no budgets.
+- **All that the screens show.** That includes an offer's terms and its warning, the recap's words, that
+  the shop's page accounts for every pound, that the standings and the last screen count forfeits, and
+  that the rivals' row shows no budgets.
 - **That each key does its job,** such as that Enter moves on, a digit marks, X goes in and R goes back.
 - **The market:** what the harbor lands, the terms of offers and orders apart from an offer's bonus, the
   size of the rivals' budgets, that their shops carry over to the next day, and the game's pace and

@@ -43,7 +43,8 @@ fn restaurant_rows(week: Week, who: Restaurant) {
       ("[ ]", run("Offer"))
     }
 
-    line(heading(week, who, box) + [state])
+    warning = if week.is_hopeless(offer.order) { "  Can't be filled" } else { "" }
+    line(heading(week, who, box) + [state, run(warning, look.bad)])
     terms_rows(week, offer.order)
   } else if week.shop.orders.first_where(order => who.placed(order)) is some(order) {
     line(heading(week, who) + [run("Open order", look.good)])

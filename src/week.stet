@@ -8,7 +8,7 @@ import ./persona { Persona }
 import ./restaurants { Goodwill, Hearts, Offer, Restaurant, fit_together }
 import ./rival { Rival }
 import ./room { Buyer, Room }
-import ./shop { Order, Shop, Takings, after_trading, suitable_kg }
+import ./shop { Order, Shop, Takings, after_trading, suitable_kg, total_kg }
 
 const max_seed = 4_294_967_295
 
@@ -187,6 +187,12 @@ pub fn Week.marked_count(self) -> Size { @offers.count(offer => offer.is_marked)
 
 pub fn Week.can_take_an_offer(self) -> Bool {
   not @offers.is_empty() and @shop.orders.size < harbor.max_open_orders
+}
+
+// The order is due today, and the ice and the lots that are left are too little for it together.
+pub fn Week.is_hopeless(self, order: Order) -> Bool {
+  suitable = @auction.crates_left().filter(crate => order.accepts(crate))
+  order.due == @day() and @shop.shortfall(order) > total_kg(suitable)
 }
 
 // Marks or unmarks this restaurant's offer, if it has one. Returns false if the mark is refused

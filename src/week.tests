@@ -273,6 +273,19 @@ test last_chances {
   :fair, :tuesday, none  => []
 }
 
+// This morning's first offer is for 9 kg of prime cod today, and 8 kg of the catch suits it.
+fn is_hopeless_with_cod(kg: Size, freshness: Freshness) -> Bool {
+  var week = Week.new(120)
+  week.shop.buy(Crate { species: :cod, kg, freshness }, 0)
+  week.is_hopeless(week.offers[0].order)
+}
+
+test is_hopeless_with_cod {
+  0, :prime  => true
+  1, :prime  => false
+  1, :bright => true
+}
+
 // The rivals' profits, in the order that they sit, against a player who buys one lot a morning.
 fn profits_against_blind_bids(seed: Seed) -> List<Int> {
   var week = Week.new(seed)
