@@ -1180,3 +1180,34 @@ test "just the offers that are sure to be missed have a warning, in any week" (
     player.hoard_until(:takings, percent)
   }
 }
+
+fn Player.is_warned(self) -> Bool { @shows("Q again to quit, and lose this week") }
+
+test "the first Q of a pause only warns, even after P or Esc, and the second quits" {
+  var player = in_the_hall(3)
+
+  // Alt-Q arrives as Esc and Q.
+  player.press(each("\x1bq", "pq", "qpq"))
+  expect not player.session.has_quit()
+  expect player.shows("PAUSED") and player.is_warned()
+  player.press("q")
+  expect player.session.has_quit()
+}
+
+test "Q warns in a window that's too small too, and the game is still paused once it's enlarged" {
+  var player = in_the_hall(21)
+  player.press("\r")
+  player.session.resize((79, 24))
+  player.press("q")
+  expect not player.session.has_quit() and player.is_warned()
+  if each(true, false) {
+    player.press("q")
+    expect player.session.has_quit()
+  } else {
+    player.session.resize((80, 24))
+    player.wait(1m)
+    expect player.shows("Lot 1 of 10") and player.shows("Paused at £50")
+    player.press("p")
+    expect player.shows("SPACE buys at £50") and not player.is_warned()
+  }
+}
