@@ -1211,3 +1211,51 @@ test "Q warns in a window that's too small too, and the game is still paused onc
     expect player.shows("SPACE buys at £50") and not player.is_warned()
   }
 }
+
+type Move = q | alt_q | p | enter | resize
+
+// Drawn moves seldom get as far as a second Q, so this tries every run of four.
+test "just the second Q of a pause quits, and the warning shows from the first" {
+  set_time_limit(120s)
+  var player = at_the_offers(21), is_small = false, has_had_q = false
+  for _ in 0..4 {
+    move = each(Move.all)
+    if move == :resize {
+      is_small = not is_small
+      player.session.resize((if is_small { 79 } else { 80 }, 24))
+    }
+
+    player.press(match move {
+      :q => "q"
+      :alt_q => "\x1bQ"
+      :p => "p"
+      :enter => "\r"
+      :resize => ""
+    })
+
+    if move is :alt_q | :p { has_had_q = false }
+    expect player.session.has_quit() == (move == :q and has_had_q)
+    if player.session.has_quit() { return }
+    if move is :q | :alt_q { has_had_q = true }
+    expect player.is_warned() == has_had_q
+    if has_had_q { expect player.app.game.is_paused }
+  }
+}
+
+test "no keystroke but Ctrl-C loses a week, in any scene, paused or not, at any size" {
+  set_time_limit(120s)
+  var start = Player { app: App.new(21), session: ui.Session.new((80, 24)) }
+
+  // Each of these leads on to the next scene, from the briefing to the shop's page.
+  steps: List<Text> = ["\r", "\r", "x", "\r", "s", "\rs".repeat(9) + "\r", "w", "w\r"]
+  start.press(steps[..=each(0..steps.size)].join("") + each("", "p"))
+  size = each((80, 24), (79, 24))
+  for byte in 0..128 {
+    if byte == 3 { continue }
+    for alt in ["", "\x1b"] {
+      var player = Player { app: start.app, session: ui.Session.new(size) }
+      player.press("{alt}{Char(u8(byte))}")
+      expect not player.session.has_quit() and player.app.game.scene != :welcome
+    }
+  }
+}
