@@ -21,6 +21,7 @@
 11. Each order that I take and miss lowers my profit by exactly the bonus that it showed, once,
     whatever I sell. There's no other forfeit.
 12. The shop's page accounts for every pound that my purse gained or lost that day.
+13. No single keystroke but Ctrl-C loses a week.
 
 ## Other rules that a player would notice
 - A crate is on show for 3 seconds, and can't be bought until the clock starts. The clock then takes
@@ -35,7 +36,9 @@
 - Space goes by what's on the screen, so it overrides an S or a P that hasn't been drawn yet.
 - While paused, the clock says "Paused at £50" in place of "SPACE buys at £50". Its other words, such as
   "Opening at" and "over your purse", are still true then, and stay.
-- The game waits while the terminal is too small to show the hall.
+- The game waits while the terminal is too small to show the hall. Q works there as it does at any size,
+  and P or Esc carries on from its warning. The other keys do nothing.
+- Only carrying on forgets a first Q. Other keys, waiting and resizing don't.
 - Every morning, each of the player's four restaurants that has a heart and no open order makes one
   offer, even if three orders are open and it can't be taken. No two offers, nor an offer and an open
   order, share a species.

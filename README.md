@@ -23,7 +23,7 @@ pay less than the price shown, or come too late, and an Enter that's pressed bli
 | Arrows, W | In the recap, choose a lot and see every rival's sums |
 | R | On your shop's page, goes back to that morning's recap |
 | P or Esc | Pauses |
-| Q | Pauses, and quits if pressed again. A week isn't saved |
+| Q | Pauses and warns, since a week isn't saved. A second Q in the same pause quits. On the welcome screen and the last screen, one is enough |
 
 Before the hall, each restaurant that has a heart and no open order makes you an offer. You can owe
 three orders at most. An offer that you leave costs nothing, and one that you take can't be given
@@ -103,6 +103,9 @@ the list at the end.
   pounds go under its own name, and that a crate's "worth" is what it would really earn.
 - **Going back to the recap changes nothing.** From when the recap is first shown until you go to bed,
   no key changes anyone's money, fish, orders or hearts, or anything in the rest of the week.
+- **Quitting needs a warning.** During a week, the view only quits once Q has asked to in the same pause.
+  Nothing else counts as that first Q, and carrying on forgets it. It's only tested that the warning is
+  shown, that it takes another Q to quit, and that no one keystroke counts as both.
 - **No fish goes missing, and all that's sold counts in the takings.** After a day's trade, every kilo
   is delivered, sold, spoiled or on ice. Only fish on its last day spoils, and the rest ages by one
   day. A restaurant gets all that it wants or all that suits it, never gets the wrong or too old fish,

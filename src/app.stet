@@ -60,8 +60,9 @@ pub fn App.bid(edit self, now: Duration) {
       and @game.week.shop.debt == shown.week.shop.debt
       and @game.week.has_same_hearts_as(shown.week))
 
-  // Nor does a bid move the hall on.
+  // Nor does a bid move the hall on, or count as a first Q.
   claim if shown.is_on_lot_of(old @game) { @game.is_on_lot_of(shown) }
+  claim if @game.is_warned { (old @game).is_warned }
 
   @remember_screen(now)
   var seen = copy @before_change

@@ -30,6 +30,7 @@ pub type Input =
   | decline
   | pass
   | pause
+  | ask_to_quit
   | previous
   | next
   | ask_why
@@ -40,11 +41,15 @@ pub type Game {
   pub readonly week: Week,
   pub readonly scene: Scene = :welcome,
   pub readonly is_paused: Bool = false,
+  // Whether the player has asked to quit in this pause, and been told that it would lose the week.
+  pub readonly is_warned: Bool = false,
   // Whether the player has tried to bid more than their purse for this lot.
   pub readonly was_refused: Bool = false,
   // The restaurant whose offer the player has just tried to mark, with no room for it.
   pub readonly refused_mark: Restaurant? = none,
 }
+  // A warning never outlasts its pause.
+  claim if @is_warned { @is_paused }
   // The scene agrees with the week, which keeps a morning's steps in order.
   claim match @scene {
     :welcome | :briefing | :offers | :showing | :bidding =>
@@ -94,6 +99,13 @@ pub fn Game.beat_time(self) -> Duration? {
 }
 
 pub fn Game.is_taking_bids(self) -> Bool { @scene == :bidding and not @is_paused }
+
+// A week isn't saved, so it can't be thrown away without a warning.
+pub fn Game.can_quit(self) -> Bool {
+  claim if result and not @is_warned { @scene is :welcome | :week_over }
+
+  @is_warned or @scene is :welcome | :week_over
+}
 
 // Enter waits for a mark, so that a stray one can't lose an offer that could have been taken.
 pub fn Game.is_waiting_for_mark(self) -> Bool {
@@ -197,7 +209,11 @@ pub fn Game.handle(edit self, input: Input) {
     identical(self, if goes_back { Game { ..old self, scene: :recap(0) } } else { old self })
   }
 
-  if input == :pause { @is_paused = not @is_paused }
+  // Only asking to quit brings the warning, and only carrying on takes it away.
+  claim @is_warned == (input == :ask_to_quit or ((old @is_warned) and input != :pause))
+
+  if input == :pause { (@is_paused, @is_warned) = (not @is_paused, false) }
+  if input == :ask_to_quit { (@is_paused, @is_warned) = (true, true) }
   if @is_paused { return }
   match (@scene, input) {
     (:welcome, :proceed) => @scene = :briefing

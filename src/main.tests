@@ -20,6 +20,14 @@ test "q twice quits, and the terminal is put back" {
   expect Stdout.out.contains("GANNET QUAY")
 }
 
+test "Alt-Q doesn't quit" {
+  run_as_written()
+  Stdin.after(1s, "\r")
+  Stdin.after(2s, "\x1bq")
+  Stdin.after(3s, "\x03")
+  expect main() == 130 and Stdout.out.contains("PAUSED")
+}
+
 test "Ctrl-C isn't a success" {
   run_as_written()
   Stdin.after(1s, "\x03")

@@ -36,13 +36,20 @@ pub fn show(edit app: App) {
     if input is :mark(who) { last ui.is_pressed(:char(who.key)) returned true }
   }
 
+  // The game only quits when nothing would be lost, or after a warning that Q asked for.
+  claim before ui.quit() { last Game.can_quit returned true }
+  claim before App.handle(_, input, _) {
+    if input == :ask_to_quit { last is_letter('q') returned true }
+  }
+
   claim never uses Game.handle except [App.handle]
 
   ui.with_size((columns, rows) => {
     // Nothing may be sold while the price is out of sight, so the game waits.
     if columns < min_columns or rows < min_rows {
-      ui.text("The hall needs {min_columns} columns and {min_rows} rows. Enlarge it, or Q quits.")
-      if is_letter('q') { ui.quit() }
+      if app.game.is_warned { read_pause_key(edit app) }
+      read_quit_key(edit app)
+      ask_for_room(app.game)
     } else {
       keep_time(edit app)
       read_keys(edit app)
@@ -73,20 +80,30 @@ fn read_keys(edit app: App) {
   if is_letter('w') { app.handle(:ask_why, now) }
   if is_letter('r') { app.handle(:reread, now) }
   if is_letter('n') { app.handle(:play_again, now) }
-  if is_letter('p') or ui.is_pressed(:escape) { app.handle(:pause, now) }
+  read_pause_key(edit app)
+  read_quit_key(edit app)
+}
 
-  // A week isn't saved, so it takes a second Q to throw one away.
-  if is_letter('q') {
-    if app.game.is_paused or app.game.scene is :welcome | :week_over {
-      ui.quit()
-    } else {
-      app.handle(:pause, now)
-    }
-  }
+fn read_pause_key(edit app: App) {
+  if is_letter('p') or ui.is_pressed(:escape) { app.handle(:pause, ui.elapsed()) }
+}
+
+fn read_quit_key(edit app: App) {
+  if not is_letter('q') { return }
+  if app.game.can_quit() { ui.quit() } else { app.handle(:ask_to_quit, ui.elapsed()) }
 }
 
 fn is_letter(letter: Char) -> Bool {
   ui.is_pressed(:char(letter)) or ui.is_pressed(:char(letter.upper_ascii()))
+}
+
+// The warning comes first, in case there's room for nothing else.
+fn ask_for_room(game: Game) {
+  if game.is_warned {
+    ui.text("Q {quit_help(game)}. P carries on.", style: look.notice)
+  }
+
+  ui.text("The hall needs {min_columns} columns and {min_rows} rows. Enlarge it, or Q quits.")
 }
 
 fn draw(game: Game, rows: Size) {
@@ -133,9 +150,7 @@ fn footer(game: Game) {
 }
 
 fn key_help(game: Game) -> List<(Str, Str)> {
-  if game.is_paused {
-    return [("P", "carry on"), ("Q", "quit, and lose this week")]
-  }
+  if game.is_paused { return [("P", "carry on"), ("Q", quit_help(game))] }
 
   keys: List<(Str, Str)> = match game.scene {
     :welcome => [("Enter", "begin")]
@@ -161,4 +176,8 @@ fn key_help(game: Game) -> List<(Str, Str)> {
   }
 
   keys + [("Q", "quit")]
+}
+
+fn quit_help(game: Game) -> Str {
+  if game.is_warned { "again to quit, and lose this week" } else { "quit" }
 }

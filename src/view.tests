@@ -209,8 +209,11 @@ test "it takes a second Q to quit" {
   expect player.session.has_quit()
 }
 
-test "Q quits at once if the window is too small" {
-  var player = in_the_hall(3, (40, 10))
+test "one Q quits from the welcome screen and the last screen, paused or not, at any size" {
+  var player = Player { app: App.new(3), session: ui.Session.new((80, 24)) }
+  if each(true, false) { player.sit_out_the_week() }
+  player.press(each("", "p"))
+  player.session.resize(each((80, 24), (40, 10)))
   player.press("q")
   expect player.session.has_quit()
 }
