@@ -1262,3 +1262,74 @@ test "no keystroke but Ctrl-C loses a week, in any scene, paused or not, at any 
     }
   }
 }
+
+// From the briefing, presses these keys at the offers, buys these lots at these prices and sits out
+// the rest. Ends on the shop's page.
+fn Player.buy_lots(edit self, keys: Str, lots: [(Int, Int)]) {
+  @press("\r" + keys)
+  var time = 1h
+  while @app.game.scene != :takings {
+    time += 1s
+    auction = @app.game.week.auction
+    if @app.game.scene != :bidding {
+      @app.handle(:proceed, time)
+    } else if lots.has((auction.earlier.size + 1, auction.lot.price)) {
+      @app.bid(time)
+    } else {
+      @app.handle(:beat, time)
+    }
+  }
+
+  expect @app.game.week.spent() == lots.sum(lot => lot.1)
+  @draw()
+}
+
+fn at_the_briefing(seed: Seed) -> Player {
+  var player = Player { app: App.new(seed), session: ui.Session.new((80, 24)) }
+  player.press("\r")
+  player
+}
+
+const take_all = "1234\r"
+
+test "the briefing shows its whole tip with eleven crates on ice" {
+  var player = at_the_briefing(33)
+  player.buy_lots(take_all, [(4, 51), (9, 31), (10, 49)])
+  player.press("\r")
+  player.buy_lots(take_all, [(2, 30), (4, 37), (7, 56), (9, 85)])
+  player.press("\r")
+  player.buy_lots(take_all, [(2, 73), (5, 35), (6, 77), (8, 30), (10, 40)])
+  player.press("\r")
+  player.buy_lots("x", [(1, 24), (2, 129), (4, 56), (5, 87), (7, 54), (8, 84), (10, 46)])
+  player.press("\r")
+  expect player.shows("Friday morning") and player.shows("On ice      79 kg")
+  expect left_panel(player.screen)
+    .contains("Fish on Friday: the crates are heavy and the orders are large.")
+}
+
+test "the shop's page shows all the fish that's left after a week of hoarding" {
+  var player = at_the_briefing(63)
+  mornings: List<List<(Int, Int)>> = [
+    [(2, 66), (5, 41), (6, 38)],
+    [(3, 72), (5, 53), (7, 59)],
+    [(2, 65), (4, 52), (6, 104), (7, 28)],
+    [(1, 83), (2, 96), (3, 65), (5, 61), (9, 48), (10, 76)],
+    [(1, 91), (4, 93), (5, 115), (8, 66), (9, 50)],
+    [(4, 77), (5, 81), (6, 63), (9, 87), (10, 87)],
+    [(2, 112), (4, 167), (6, 127), (7, 36), (9, 46), (10, 36)],
+  ]
+  for day, lots in mornings {
+    if day > 0 { player.press("\r") }
+    player.buy_lots(take_all, lots)
+  }
+
+  expect player.accounts().size == 3 + 4 and player.accounts().has("Forfeits -£22")
+  expect player.number_after("Your purse is now £") == 440
+  expect not player.shows("…")
+}
+
+// The words in the panel on the left, with single spaces.
+fn left_panel(screen: Str) -> Text {
+  rows = screen.lines().filter_map(row => "{try row.split_text("│").get(1)}")
+  rows.join(" ").words().list().join(" ")
+}
