@@ -2,6 +2,7 @@
 import ./calendar { Day }
 import ./fish { Species }
 import ./game { Scene }
+import ./pages { left_panel }
 import ./pixels
 import ./shop { Order, Shop }
 import ./week { Seed }
@@ -1328,8 +1329,21 @@ test "the shop's page shows all the fish that's left after a week of hoarding" {
   expect not player.shows("…")
 }
 
-// The words in the panel on the left, with single spaces.
-fn left_panel(screen: Str) -> Text {
-  rows = screen.lines().filter_map(row => "{try row.split_text("│").get(1)}")
-  rows.join(" ").words().list().join(" ")
+type Columns = Int where 80 <= it <= 100
+type Rows = Int where 24 <= it <= 36
+
+test "nothing is cut off for a player who hoards, at any size that shows the hall" (
+  seed: Seed,
+  percent: Boldness,
+  size: (Columns, Rows),
+) {
+  set_time_limit(120s)
+  var player = at_the_offers(seed, (size.0, size.1))
+  for day in Day.all {
+    next: Scene = if day == :sunday { :week_over } else { :briefing }
+    for scene in [Scene.offers, :bidding, :sold, :recap(0), :takings, next] {
+      player.hoard_until(scene, percent)
+      expect not player.shows("…")
+    }
+  }
 }

@@ -327,6 +327,8 @@ fn Week.all_hearts(self) -> List<Int> { Restaurant.all.map(who => Int(@hearts(wh
 
 fn Week.tomorrow(self) -> Week { @next_morning() else panic("it isn't Sunday") }
 
+pub fn morning_after(week: Week, weather: Weather) -> Week { Week { ..week.tomorrow(), weather } }
+
 // What a full delivery is paid, and the hearts that it leaves.
 fn filled_at(hearts: Hearts) -> (Int, List<Int>) {
   var week = owing_crab(hearts)
@@ -429,14 +431,14 @@ test "orders, hearts and forfeits agree with a plain ledger all week" (
   expect owed.is_empty()
 }
 
-fn small_order(restaurant: Str, species: Species, bonus: Pounds, due: Day) -> Order {
+pub fn small_order(restaurant: Str, species: Species, bonus: Pounds, due: Day) -> Order {
   Order { restaurant, species, kg: 4, freshness: :tired, pounds_per_kg: 9, bonus, due }
 }
 
 fn fresh(species: Species, kg: Size) -> Crate { Crate { species, kg, freshness: :prime } }
 
 // The player sits out the morning with £300 and this fish, and then trades.
-fn after_trade(day: Day, orders: [Order], stock: [Crate]) -> Week {
+pub fn after_trade(day: Day, orders: [Order], stock: [Crate]) -> Week {
   var week =
     dawn(21, day, Shop.new(300), [3; 4], Persona.all.map(who => Rival.new(who)), Room.new())
   week.drop_offers()

@@ -1,0 +1,86 @@
+import ./fish { Freshness }
+import ./harbor { Weather }
+import ./shop { Order, total_kg }
+import ./week { after_trade, morning_after, small_order }
+
+// The words in the panel on the left, with single spaces.
+pub fn left_panel(screen: Str) -> Text {
+  rows = screen.lines().filter_map(row => "{try row.split_text("│").get(1)}")
+  rows.join(" ").words().list().join(" ")
+}
+
+// Draws the morning's page or the evening's, in what the smallest screen leaves between its header
+// and its footer.
+fn drawn(week: Week) -> Text {
+  var session = ui.Session.new((80, 22))
+  frame = session.render((edit provider) => with ui.View = edit provider {
+    if week.takings is none { briefing(week) } else { takings(week) }
+  })
+
+  frame.text()
+}
+
+fn between(text: Str, start: Str, end: Str) -> Text {
+  rest = text.cut_text(start).1 else panic("no {start} in {text}")
+  rest.cut_text(end).0.trim()
+}
+
+// The list accounts for every kilo of these crates.
+fn expect_lists(list: Str, crates: [Crate]) {
+  expect list.words().filter_map(word => word.to_int()).sum() == total_kg(crates)
+  expect (list == "Nothing") == crates.is_empty()
+}
+
+// The longest accounts that a day can have: three orders, and a forfeit that's too large to cover.
+fn busy_day(day: Day, stock: [Crate]) -> Week {
+  cod = small_order("Chez Odile", :cod, 9999, day)
+  orders = [
+    small_order("Grand Hotel", :turbot, 5, day),
+    Order { ..cod, kg: 999, freshness: :prime, pounds_per_kg: 1 },
+    small_order("The Net Loft", :mackerel, 5, day),
+  ]
+  after_trade(day, orders, stock)
+}
+
+fn expect_whole_shop_page(week: Week) {
+  screen = drawn(week)
+  expect not screen.contains("…") and screen.contains("Still owed £{week.shop.debt}")
+  kept = if week.day() == :sunday { "Left for the gulls" } else { "Kept on ice" }
+  spoiled = week.takings?.spoiled else panic("the morning has closed")
+  expect_lists(between(left_panel(screen), "Spoiled overnight", kept), spoiled)
+  expect_lists(between(left_panel(screen), kept, "│"), week.shop.stock)
+}
+
+fn expect_whole_briefing(week: Week) {
+  screen = drawn(week)
+  (words, tip) = (left_panel(screen), advice(week.day()))
+  expect not screen.contains("…")
+  expect words.contains(week.weather.report) and words.ends_with(tip)
+  expect_lists(between(words, "On your ice", tip), week.shop.stock)
+}
+
+type LandedCrate = Crate where 1 <= it.kg <= 33
+
+test "both pages show every kilo and all their words, whatever is on ice" (
+  day: Day,
+  weather: Weather,
+  stock: List<LandedCrate>,
+) {
+  // Four mornings' catch is the most that a shop could hold.
+  week = busy_day(day, stock.first_items(40).map(crate => Crate { ..crate }))
+  expect_whole_shop_page(week)
+  if day != :sunday { expect_whole_briefing(morning_after(week, weather)) }
+}
+
+test "both pages fit more of every species and freshness than the harbor could land" {
+  stock = Species.all.flat_map(species => Freshness.all.flat_map(freshness => {
+    List.filled(30, Crate { species, kg: 33, freshness })
+  }))
+
+  week = busy_day(each(Day.all), stock)
+  expect week.kept_back > 0 and week.shop.debt > 0
+  expect_whole_shop_page(week)
+  if week.day() != :sunday {
+    for weather in Weather.all { expect_whole_briefing(morning_after(week, weather)) }
+  }
+}
