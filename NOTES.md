@@ -22,6 +22,7 @@
     whatever I sell. There's no other forfeit.
 12. The shop's page accounts for every pound that my purse gained or lost that day.
 13. No single keystroke but Ctrl-C loses a week.
+14. Nothing on any screen is cut off at 80 by 24 or larger, however I play.
 
 ## Other rules that a player would notice
 - A crate is on show for 3 seconds, and can't be bought until the clock starts. The clock then takes
@@ -65,6 +66,8 @@
   buyer, and is the lot on the clock once that's sold. A withdrawn crate isn't a sale.
 - "Last chance" shows from when the crate goes on show until it's sold or withdrawn, even if the crate
   is too small to fill the order, or too dear.
+- The briefing and the shop's page add together fish of one species and freshness. The ice has a row for
+  each species, freshest first.
 - Restaurants get the oldest fish that they accept, and the counter sells the freshest.
 - Rivals have no offers, hearts or forfeits. Each is handed up to two new orders a morning, has at most
   three, and loses only what's unpaid if it misses one.

@@ -115,8 +115,8 @@ the list at the end.
 
 Also only tested:
 - **All that the screens show.** That includes an offer's terms and its warning, the recap's words, that
-  the shop's page accounts for every pound, that the standings and the last screen count forfeits, and
-  that the rivals' row shows no budgets.
+  the shop's page accounts for every pound, that the standings and the last screen count forfeits, that
+  the rivals' row shows no budgets, and that nothing is cut off.
 - **That each key does its job,** such as that Enter moves on, a digit marks, X goes in and R goes back.
 - **The market:** what the harbor lands, the terms of offers and orders apart from an offer's bonus, the
   size of the rivals' budgets, that their shops carry over to the next day, and the game's pace and

@@ -3,13 +3,13 @@ import extra/term_ui as ui
 import extra/tui { Run }
 import ./calendar { Day }
 import ./faces
-import ./fish { Crate, Species }
+import ./fish { Crate, Freshness, Species }
 import ./hall
 import ./look { line, run }
 import ./persona { Persona }
 import ./quay
 import ./restaurants { Hearts, Restaurant }
-import ./shop { Delivery, Takings }
+import ./shop { Delivery, Takings, total_kg }
 import ./week { Week }
 
 pub fn welcome(week: Week) {
@@ -47,7 +47,7 @@ pub fn briefing(week: Week) {
       limits = Species.all.map(species => "{week.day().scale(species.counter_kg)} kg".pad_end(10))
       ui.label(limits.join("").trim_end())
       heading("On your ice")
-      ui.text(crate_list(week.shop.stock, "Nothing"))
+      ui.text(ice_list(week.shop.stock))
       ui.spacer()
       ui.text(advice(week.day()), style: look.quiet)
     })
@@ -77,13 +77,7 @@ table advice(day: Day) -> Str {
 pub fn takings(week: Week) {
   day = week.takings else panic("the takings are shown after the morning has closed")
   ui.row(height: :fill, () => {
-    // Only the top is padded, since a busy day's accounts and fish need the last row.
-    title = "{week.day().title} in your shop"
-    ui.panel(title, width: :fill, height: :fill, padding: (2, 0), border_style: look.frame, () => {
-      ui.label("")
-      accounts(week, day)
-    })
-
+    page("{week.day().title} in your shop", () => accounts(week, day))
     ui.column(width: :fixed(24), () => {
       ui.panel("Profit so far", padding: (2, 1), border_style: look.frame, () => {
         standings(week)
@@ -116,7 +110,7 @@ fn accounts(week: Week, day: Takings) {
   }
 
   counter = day.counter.sum(sold => sold.market_value())
-  entry([run("Counter      {shop.total_kg(day.counter)} kg")], look.signed_pounds(counter))
+  entry([run("Counter      {total_kg(day.counter)} kg")], look.signed_pounds(counter))
   if week.kept_back > 0 { entry([run("Forfeits", look.bad)], "-£{week.kept_back}") }
   entry([run("Paid at the auction")], "-£{week.spent()}")
   ui.separator()
@@ -128,11 +122,11 @@ fn accounts(week: Week, day: Takings) {
 
   heading("Spoiled overnight")
   ui.text(
-    crate_list(day.spoiled, "Nothing"),
+    spoiled_list(day.spoiled),
     style: if day.spoiled.is_empty() { look.plain } else { look.bad },
   )
   heading(if week.day().next() is none { "Left for the gulls" } else { "Kept on ice" })
-  ui.text(crate_list(week.shop.stock, "Nothing"))
+  ui.text(ice_list(week.shop.stock))
 }
 
 fn delivery_runs(week: Week, delivery: Delivery) -> List<Run> {
@@ -196,13 +190,40 @@ fn debt_row(week: Week) {
   }
 }
 
-fn crate_list(crates: [Crate], if_empty: Str) -> Text {
-  if crates.is_empty() { return if_empty }
-  crates.map(crate => "{crate.kg} kg {crate.freshness.name} {crate.species.name}").join(", ")
+// Adds together the fish of each species and freshness, so that a list has a limit to its length.
+fn totals(crates: [Crate]) -> List<Crate> {
+  Species.all.flat_map(species => Freshness.all.reversed().filter_map(freshness => {
+    kg = total_kg(crates.filter(crate => crate.species == species and crate.freshness == freshness))
+    if kg > 0 { Crate { species, kg, freshness } } else { none }
+  }))
 }
 
+// A row for each species that's on ice.
+fn ice_list(stock: [Crate]) -> Text {
+  if stock.is_empty() { return "Nothing" }
+  var rows = List<Text>()
+  for kind in totals(stock).chunks_by(total => total.species) {
+    amounts = kind.map(total => "{total.kg} kg {total.freshness.name}")
+    rows.push(kind[0].species.title.pad_end(9) + amounts.join(", "))
+  }
+
+  rows.join("\n")
+}
+
+// Only tired fish spoils, so this takes two rows at most.
+fn spoiled_list(spoiled: [Crate]) -> Text {
+  if spoiled.is_empty() { return "Nothing" }
+  totals(spoiled)
+    .map(total => "{total.kg} kg {total.freshness.name} {total.species.name}")
+    .join(", ")
+}
+
+// Only the top is padded, since a page needs its last row when the ice is full.
 fn page(title: Str, children: fn()) {
-  ui.panel(title, width: :fill, height: :fill, padding: (2, 1), border_style: look.frame, children)
+  ui.panel(title, width: :fill, height: :fill, padding: (2, 0), border_style: look.frame, () => {
+    ui.label("")
+    children()
+  })
 }
 
 fn heading(text: Str) {

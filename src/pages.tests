@@ -1,6 +1,6 @@
 import ./fish { Freshness }
 import ./harbor { Weather }
-import ./shop { Order, total_kg }
+import ./shop { Order }
 import ./week { after_trade, morning_after, small_order }
 
 // The words in the panel on the left, with single spaces.
@@ -25,10 +25,24 @@ fn between(text: Str, start: Str, end: Str) -> Text {
   rest.cut_text(end).0.trim()
 }
 
-// The list accounts for every kilo of these crates.
+// The list has each species and freshness once, with all its kilos, and nothing else. A species is
+// named either at the start of its row, with a capital, or after its amount.
 fn expect_lists(list: Str, crates: [Crate]) {
-  expect list.words().filter_map(word => word.to_int()).sum() == total_kg(crates)
-  expect (list == "Nothing") == crates.is_empty()
+  var held = Map<(Text, Text), Int>(), shown = Map<(Text, Text), Int>(), row: Text? = none
+  for crate in crates {
+    held.get_or_insert((crate.species.name, crate.freshness.name), 0) += crate.kg
+  }
+
+  words = list.replace(",", "").words().map(word => "{word}")
+  for at, word in words {
+    if Species.all.any(species => species.title == word) { row = word.lower_ascii() }
+    kg = word.to_int() else continue
+    key = (row else words[at + 3], words[at + 2])
+    expect words[at + 1] == "kg" and not shown.has(key)
+    shown[key] = kg
+  }
+
+  expect shown == held and (list == "Nothing") == crates.is_empty()
 }
 
 // The longest accounts that a day can have: three orders, and a forfeit that's too large to cover.

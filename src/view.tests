@@ -283,9 +283,9 @@ test "the day's accounts show what was sold, paid and spoiled" {
 
   // That was 12 kg of bright mackerel for £64, of which the counter takes 6 kg at £3.
   expect player.number_after("Your purse is now £") == 155 - 64 + 18
-  expect ["+£18", "-£64", "-£46", "6 kg fair mackerel"].all(text => player.shows(text))
+  expect ["+£18", "-£64", "-£46", "Mackerel 6 kg fair"].all(text => player.shows(text))
   player.press("\r")
-  expect player.shows("Tuesday morning") and player.shows("6 kg fair mackerel")
+  expect player.shows("Tuesday morning") and player.shows("Mackerel 6 kg fair")
 }
 
 test "a whole week fits the screen, and ends with the standings" {
@@ -378,7 +378,12 @@ test "every day's accounts add up on the screen, and list just what spoiled" {
     expect amounts.last() == gain and amounts[..amounts.size - 1].sum() == gain
 
     takings = player.app.game.week.takings else panic("the morning has closed")
-    spoiled = takings.spoiled.map(crate => "{crate.kg} kg tired {crate.species.name}").join(", ")
+    spoiled = Species.all
+      .filter_map(species => {
+        kg = takings.spoiled.filter(crate => crate.species == species).sum(crate => crate.kg)
+        if kg > 0 { "{kg} kg tired {species.name}" } else { none }
+      })
+      .join(", ")
     expect rows.join(" ")
       .contains("Spoiled overnight {if spoiled.is_empty() { "Nothing" } else { spoiled }} ")
     delivered_kg += takings.deliveries.sum(delivery => delivery.kg)
@@ -1304,8 +1309,11 @@ test "the briefing shows its whole tip with eleven crates on ice" {
   player.buy_lots("x", [(1, 24), (2, 129), (4, 56), (5, 87), (7, 54), (8, 84), (10, 46)])
   player.press("\r")
   expect player.shows("Friday morning") and player.shows("On ice      79 kg")
-  expect left_panel(player.screen)
-    .contains("Fish on Friday: the crates are heavy and the orders are large.")
+  expect left_panel(player.screen).ends_with(
+    "On your ice Mackerel 54 kg bright, 4 kg fair Plaice 4 kg fair, 12 kg tired Crab 1 kg tired "
+      + "Turbot 3 kg bright, 1 kg fair "
+      + "Fish on Friday: the crates are heavy and the orders are large."
+  )
 }
 
 test "the shop's page shows all the fish that's left after a week of hoarding" {
@@ -1327,6 +1335,11 @@ test "the shop's page shows all the fish that's left after a week of hoarding" {
   expect player.accounts().size == 3 + 4 and player.accounts().has("Forfeits -£22")
   expect player.number_after("Your purse is now £") == 440
   expect not player.shows("…")
+  expect left_panel(player.screen).ends_with(
+    "Spoiled overnight 14 kg tired mackerel, 34 kg tired plaice, 24 kg tired crab "
+      + "Left for the gulls Mackerel 5 kg bright, 20 kg fair, 64 kg tired "
+      + "Cod 12 kg fair, 10 kg tired Crab 10 kg bright, 19 kg fair"
+  )
 }
 
 type Columns = Int where 80 <= it <= 100

@@ -525,18 +525,3 @@ test "the last screen counts a forfeit that Sunday's takings can't cover" {
   expect screen.contains("You finish behind") and screen.contains("You             -£5")
   expect not screen.contains("…")
 }
-
-test "three orders and a forfeit leave the shop's page seven rows for its fish" {
-  orders = [
-    small_order("Grand Hotel", :turbot, 5, :friday),
-    small_order("Salt & Rye", :crab, 5, :friday),
-    small_order("Chez Odile", :plaice, 5, :friday),
-  ]
-  week = after_trade(:friday, orders, List.filled(12, fresh(:mackerel, 20)))
-  var session = ui.Session.new((80, 22))
-  screen =
-    session.render((edit provider) => with ui.View = edit provider { pages.takings(week) }).text()
-  expect screen.contains("Forfeits") and screen.count("mackerel") == 12
-  expect screen.lines().count(row => row.contains("mackerel") or row.contains("Nothing")) == 7
-  expect not screen.contains("…")
-}
