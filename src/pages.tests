@@ -50,7 +50,7 @@ fn busy_day(day: Day, stock: [Crate]) -> Week {
   cod = small_order("Chez Odile", :cod, 9999, day)
   orders = [
     small_order("Grand Hotel", :turbot, 5, day),
-    Order { ..cod, kg: 999, freshness: :prime, pounds_per_kg: 1 },
+    Order { ..cod, kg: 9999, freshness: :prime, pounds_per_kg: 1 },
     small_order("The Net Loft", :mackerel, 5, day),
   ]
   after_trade(day, orders, stock)
