@@ -1360,3 +1360,66 @@ test "nothing is cut off for a player who hoards, at any size that shows the hal
     }
   }
 }
+
+test "the briefing gives the counter's limits, under the time and the weather" {
+  player = at_the_briefing(21)
+  expect player.shows("Monday 5:00 am · Flat calm")
+  expect player.shows("Mackerel  Plaice    Cod       Crab      Turbot")
+  expect player.shows("6 kg      4 kg      5 kg      3 kg      2 kg")
+}
+
+test "each lot takes five minutes by the header, and only the last has nothing to come" {
+  var player = at_the_offers(21)
+  player.press("x")
+  for minutes in ["00", "05", "10", "15", "20", "25", "30", "35", "40", "45"] {
+    expect player.shows("Monday 5:{minutes} am")
+    expect player.shows("That's the last.") == (minutes == "45")
+    player.press("s\r")
+  }
+}
+
+test "a crate's worth comes with where its fish would go" {
+  var player = at_the_offers(21), supplier = at_the_offers(21)
+  player.press("x")
+  expect player.shows("Worth £20 to you") and player.shows("2 kg would be wasted")
+  player.press("s\r".repeat(5))
+  expect player.shows("Worth £94 to you") and player.shows("It all sells at the counter")
+  supplier.press("1\r" + "s\r".repeat(5))
+  expect supplier.shows("Worth £127 to you") and supplier.shows("2 kg goes to your order")
+}
+
+test "Left and Right go around the recap's lots, in the list and in the sums" {
+  var player = at_the_offers(21)
+  player.press("x")
+  player.sit_out_the_rest()
+  player.press("\r\x1b[D")
+  expect player.shows("▶ 10 ")
+  player.press("\x1b[C")
+  expect player.selects_first_sale()
+
+  lots = player.app.game.week.auction.lots()
+  for (keys, number) in [("\x1b[Cw", 2), ("\x1b[C", 3)] {
+    player.press(keys)
+    expect player.shows("Lot  {number} Crab")
+    expect totals_by_box(player.screen).map(box => box.1).sorted()
+      == lots[number - 1].plans.map(plan => Int(plan.limit)).sorted()
+  }
+
+  player.press("\r")
+  expect player.shows("The morning's sales") and player.shows("▶  3 ")
+}
+
+test "the last screen's verdict turns on a single pound, as the clock said it would" {
+  (price, forecast, purse, words) = each(
+    (54, "You'd make £0 ", 121, "You finish just where you began."),
+    (55, "You'd lose £1 ", 120, "You finish behind. The gulls, at least, ate well."),
+    (53, "You'd make £1 ", 122, "You finish ahead, but the old hands did better."),
+  )
+  var player = at_the_offers(21)
+  player.press("x" + "s\r".repeat(9) + "\r")
+  while player.number_after("SPACE buys at £") != price { player.beat() }
+  expect player.shows("Lot 10 of 10") and player.shows(forecast)
+  player.press(" ")
+  player.sit_out_the_week()
+  expect player.number_after("leave with £") == purse and player.shows(words)
+}

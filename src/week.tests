@@ -304,6 +304,18 @@ test profits_against_blind_bids {
   4_294_967_295 => [440, 441, 542, 463]
 }
 
+// The kilos and the rate of each of Monday's offers.
+fn first_offers(seed: Seed) -> List<(Int, Int)> {
+  Week.new(seed).offers.map(offer => (Int(offer.order.kg), Int(offer.order.pounds_per_kg)))
+}
+
+// Nor may it disturb those of the offers.
+test first_offers {
+  1             => [(10, 9), (4, 13), (5, 13), (6, 10)]
+  21            => [(2, 26), (4, 9), (8, 5), (6, 9)]
+  4_294_967_295 => [(12, 5), (15, 3), (6, 11), (3, 26)]
+}
+
 // On this Monday, Salt & Rye offers £9 a kilo for 4 kg of crab by Tuesday.
 fn owing_crab(hearts: Hearts) -> Week {
   goodwill: Goodwill = [3, hearts, 3, 3]
