@@ -1,3 +1,4 @@
+import ./bidder { play_week }
 import ./calendar { Day }
 import ./fish { Crate }
 import ./tactics { Step, decide }
@@ -94,20 +95,8 @@ test intent_with {
 const names: List<Text> = ["Morag", "Tobias", "Inês", "Finn"]
 
 // That day's closed auction, in a week where the player bids at this share of market value.
-fn auction_on(day: Day, seed: Seed, percent: Int) -> Auction {
-  var week = Week.new(seed)
-  loop {
-    lot = week.auction.lot
-    if lot.is_open() {
-      if lot.price * 100 > lot.crate.market_value() * percent or not week.bid() { week.tick() }
-    } else if not week.auction.is_over() {
-      week.next_lot()
-    } else {
-      week.close_morning()
-      if week.day() == day { return week.auction }
-      week = week.next_morning() else panic("the week has every day")
-    }
-  }
+fn auction_on(day: Day, seed: Seed, percent: Size) -> Auction {
+  play_week(Week.new(seed), :by_market(percent), takes_offers: false)[Int(day)].auction
 }
 
 // What the smallest screen leaves between its header and its footer.

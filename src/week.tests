@@ -1,37 +1,30 @@
+import arrays
 import extra/term_ui as ui
+import ./bidder { Bidder, play_morning, play_week, take_offers }
 import ./fish { Freshness, Species, percent_of }
 import ./lot { Lot }
 import ./pages
 import ./shop { Order }
 import ./tactics { Reason }
 
-// Takes as many offers as it can, from the first restaurant on.
-fn Week.take_offers(edit self) {
-  for who in Restaurant.all { _ = @toggle_mark(who) }
-  @take_marked_offers()
+// The week after each day's trade, for a player who takes every offer that they can, and bids at
+// this share of each crate's worth.
+fn evenings(seed: Seed, percent: Size) -> List<Week> {
+  play_week(Week.new(seed), :by_worth(percent))
 }
 
-// Plays out a morning for a player who takes every offer that they can, and bids at this share of
-// each crate's worth to their shop.
-fn Week.play_morning(edit self, percent: Size) {
-  @take_offers()
-  loop {
-    worth = @shop.appraise(@auction.lot.crate, @day()).pounds
-    while @auction.lot.is_open() {
-      if @auction.lot.price > percent_of(worth, percent) or not @bid() { @tick() }
-    }
-
-    if @auction.is_over() { return @close_morning() }
-    @next_lot()
-  }
+fn final_standings(seed: Seed, percent: Size) -> List<Standing> {
+  evenings(seed, percent)[Int(Day.sunday)].standings()
 }
 
-fn play_week(seed: Seed, percent: Size) -> Week {
-  var week = Week.new(seed)
-  loop {
-    week.play_morning(percent)
-    week = week.next_morning() else return week
+// Every lot of this many weeks, from seed 0 on.
+fn lots_of_weeks(count: Size, percent: Size) -> List<Lot> {
+  var lots = List<Lot>()
+  for seed in 0..count {
+    lots += evenings(seed, percent).flat_map(week => week.auction.lots())
   }
+
+  lots
 }
 
 test "a bid that the purse can't cover is refused until the price comes down" {
@@ -50,16 +43,16 @@ test "the player wins a tie in the standings" {
 }
 
 test "a seed always gives the same week" {
-  expect play_week(7, 70).standings() == play_week(7, 70).standings()
-  expect play_week(7, 70).standings() != play_week(8, 70).standings()
+  expect final_standings(7, 70) == final_standings(7, 70)
+  expect final_standings(7, 70) != final_standings(8, 70)
 }
 
 test "every pound is accounted for, and no rival overspends" (seed: Seed, percent: u8) {
-  var week = Week.new(seed), mornings = 0
-  loop {
-    purse = week.shop.purse
-    week.play_morning(percent)
-    mornings += 1
+  days = evenings(seed, percent)
+  expect days.size == 7
+
+  var purse = Week.new(seed).shop.purse
+  for week in days {
     takings = week.takings else panic("the morning has closed")
     expect week.shop.purse == purse - week.spent() + takings.pounds() - week.kept_back
     for seat, rival in week.auction.rivals {
@@ -67,10 +60,8 @@ test "every pound is accounted for, and no rival overspends" (seed: Seed, percen
       expect won.sum(lot => lot.price) == rival.spent and rival.spent <= rival.budget
     }
 
-    week = week.next_morning() else break
+    purse = week.shop.purse
   }
-
-  expect mornings == 7
 }
 
 // The same money, fish and orders, with any new orders after them.
@@ -82,27 +73,12 @@ fn carries_on(tomorrow: Shop, today: Shop) -> Bool {
 }
 
 test "every shop starts the day with what it had the night before" (seed: Seed, percent: u8) {
-  var week = Week.new(seed)
-  loop {
-    week.play_morning(percent)
+  for week in evenings(seed, percent) {
     tomorrow = week.next_morning() else break
     expect tomorrow.shop == week.shop
     for seat, rival in week.auction.rivals {
       expect carries_on(tomorrow.auction.rivals[seat].shop, rival.shop)
     }
-
-    week = tomorrow
-  }
-}
-
-// Buys one lot a morning at its opening price, whatever the shop needs.
-fn Week.play_blindly(edit self, wanted: Size) {
-  @drop_offers()
-  loop {
-    if @auction.earlier.size == wanted { expect @bid() }
-    while @auction.lot.is_open() { @tick() }
-    if @auction.is_over() { return @close_morning() }
-    @next_lot()
   }
 }
 
@@ -128,14 +104,9 @@ test "rivals treat two players alike who bid alike, whatever their purses and or
   var poor = Week.new(seed), rich = Week.new(seed)
   poor.shop = Shop.new(3000)
   rich.shop = rich_shop()
-  for number in wanted {
-    poor.take_offers()
-    poor.play_blindly(number % 10)
-    rich.play_blindly(number % 10)
-    expect poor.auction.lots() == rich.auction.lots()
-    poor = poor.next_morning() else break
-    rich = rich.next_morning() else break
-  }
+  bidder = Bidder.blind(arrays.map(wanted, number => number % 10))
+  expect play_week(poor, bidder).map(week => week.auction.lots())
+    == play_week(rich, bidder, takes_offers: false).map(week => week.auction.lots())
 }
 
 // A poor player bids at every price from this share of market value down, and is often refused. A
@@ -148,7 +119,7 @@ fn shadow_poor_player(seed: Seed, purse: Pounds, percent: Size) -> (Int, Int) {
     expect poor.auction == rich.auction and poor.weather == rich.weather
     lot = poor.auction.lot
     if not poor.offers.is_empty() or not rich.offers.is_empty() {
-      poor.take_offers()
+      take_offers(edit poor)
       rich.drop_offers()
     } else if lot.is_open() {
       is_bidding = lot.price <= percent_of(lot.crate.market_value(), percent)
@@ -192,9 +163,8 @@ test "rivals can't tell an empty purse, or one that keeps running dry" {
 }
 
 fn wins_in_twenty_weeks(percent: Size) -> Int {
-  List
-    .filled_by(20, seed => play_week(seed, percent))
-    .count(week => { week.standings()[0].buyer == :player })
+  winners = List.filled_by(20, seed => final_standings(seed, percent)[0].buyer)
+  winners.count(winner => winner == :player)
 }
 
 test "judgment wins about half the time, and neither idling nor grabbing ever does" {
@@ -204,32 +174,15 @@ test "judgment wins about half the time, and neither idling nor grabbing ever do
 
 test "each of the rivals' tactics comes up in ordinary play" {
   var seen = Set<Reason>()
-  for seed in 0..5 {
-    var week = Week.new(seed)
-    loop {
-      week.play_morning(70)
-      for lot in week.auction.lots() {
-        for plan in lot.plans { seen.extend(plan.steps.map(step => step.reason)) }
-      }
-
-      week = week.next_morning() else break
-    }
+  for lot in lots_of_weeks(5, 70) {
+    for plan in lot.plans { seen.extend(plan.steps.map(step => step.reason)) }
   }
 
   expect Reason.all.all(reason => seen.has(reason))
 }
 
 test "hardly any lot is snatched in the clock's first second" {
-  var lots = List<Lot>()
-  for seed in 0..10 {
-    var week = Week.new(seed)
-    loop {
-      week.play_morning(0)
-      lots.append(week.auction.lots())
-      week = week.next_morning() else break
-    }
-  }
-
+  lots = lots_of_weeks(10, 0)
   snatched = lots.count(lot => (lot.opening - lot.price) * 10 < lot.opening - lot.reserve)
   expect snatched * 100 / lots.size < 3
 }
@@ -290,10 +243,8 @@ test is_hopeless_with_cod {
 fn profits_against_blind_bids(seed: Seed) -> List<Int> {
   var week = Week.new(seed)
   week.shop = Shop.new(3000)
-  loop {
-    week.play_blindly(Int(week.day()))
-    week = week.next_morning() else return week.auction.rivals.map(rival => rival.shop.profit())
-  }
+  sunday = play_week(week, :blind([0, 1, 2, 3, 4, 5, 6]), takes_offers: false)[Int(Day.sunday)]
+  sunday.auction.rivals.map(rival => rival.shop.profit())
 }
 
 // Players pass seeds on, so a change mustn't disturb the random numbers of the harbor or the
@@ -326,11 +277,17 @@ fn owing_crab(hearts: Hearts) -> Week {
   week
 }
 
-// Sits out the morning, and trades with this much crab. Returns what the restaurants paid.
-fn Week.deliver_crab(edit self, kg: Size) -> Int {
-  @drop_offers()
-  @shop.buy(Crate { species: :crab, kg, freshness: :prime }, 0)
-  @play_morning(0)
+fn fresh(species: Species, kg: Size) -> Crate { Crate { species, kg, freshness: :prime } }
+
+// Takes no offer, buys nothing, and trades with what's on ice.
+fn Week.sit_out_the_day(edit self) { play_morning(edit self, :idle) }
+
+fn Week.trade_with_crab(edit self, kg: Size) {
+  @shop.buy(fresh(:crab, kg), 0)
+  @sit_out_the_day()
+}
+
+fn Week.paid_by_restaurants(self) -> Int {
   takings = @takings else panic("the morning has closed")
   takings.deliveries.sum(delivery => delivery.pounds)
 }
@@ -344,8 +301,8 @@ pub fn morning_after(week: Week, weather: Weather) -> Week { Week { ..week.tomor
 // What a full delivery is paid, and the hearts that it leaves.
 fn filled_at(hearts: Hearts) -> (Int, List<Int>) {
   var week = owing_crab(hearts)
-  pounds = week.deliver_crab(4)
-  (pounds, week.all_hearts())
+  week.trade_with_crab(4)
+  (week.paid_by_restaurants(), week.all_hearts())
 }
 
 test filled_at {
@@ -357,23 +314,27 @@ test filled_at {
 
 test "a short order costs nothing until it's due, and then two hearts, even if part was paid for" {
   var week = owing_crab(3)
-  expect week.deliver_crab(3) == 27 and week.all_hearts() == [3, 3, 3, 3]
+  week.trade_with_crab(3)
+  expect week.paid_by_restaurants() == 27 and week.all_hearts() == [3, 3, 3, 3]
 
   week = week.tomorrow()
   offered = week.offers.map(offer => offer.order)
   expect offered.size == 3
   expect offered.all(order => order.restaurant != "Salt & Rye" and order.species != :crab)
-  expect week.deliver_crab(0) == 0 and week.all_hearts() == [3, 1, 3, 3]
+  week.sit_out_the_day()
+  expect week.paid_by_restaurants() == 0 and week.all_hearts() == [3, 1, 3, 3]
 
   week = week.tomorrow()
-  expect week.deliver_crab(0) == 0 and week.all_hearts() == [3, 1, 3, 3]
+  week.sit_out_the_day()
+  expect week.paid_by_restaurants() == 0 and week.all_hearts() == [3, 1, 3, 3]
 }
 
 test "an order that's finished on its second day gains one heart" {
   var week = owing_crab(3)
-  _ = week.deliver_crab(3)
+  week.trade_with_crab(3)
   week = week.tomorrow()
-  expect week.deliver_crab(1) == 9 + 5 and week.all_hearts() == [3, 4, 3, 3]
+  week.trade_with_crab(1)
+  expect week.paid_by_restaurants() == 9 + 5 and week.all_hearts() == [3, 4, 3, 3]
 }
 
 // These are worked out again here, from the player's keys and the fish on ice.
@@ -410,7 +371,7 @@ test "orders, hearts and forfeits agree with a plain ledger all week" (
 
     var ice = copy week.shop.stock, still_owed = List<Order>(), missed_bonuses = 0
     (purse, profit) = (week.shop.purse, week.shop.profit())
-    week.play_morning(percent)
+    play_morning(edit week, :by_worth(percent))
     ice += week.auction.lots().filter(lot => lot.outcome == :won_by_player).map(lot => lot.crate)
     for order in owed {
       at = names.find(order.restaurant) else panic("{order.restaurant}")
@@ -447,8 +408,6 @@ pub fn small_order(restaurant: Str, species: Species, bonus: Pounds, due: Day) -
   Order { restaurant, species, kg: 4, freshness: :tired, pounds_per_kg: 9, bonus, due }
 }
 
-fn fresh(species: Species, kg: Size) -> Crate { Crate { species, kg, freshness: :prime } }
-
 // The player sits out the morning with £300 and this fish, and then trades.
 pub fn after_trade(day: Day, orders: [Order], stock: [Crate]) -> Week {
   var week =
@@ -456,7 +415,7 @@ pub fn after_trade(day: Day, orders: [Order], stock: [Crate]) -> Week {
   week.drop_offers()
   for order in orders { week.shop.take_order(order) }
   for crate in stock { week.shop.buy(crate, 0) }
-  week.play_morning(0)
+  week.sit_out_the_day()
   week
 }
 
@@ -496,17 +455,17 @@ test two_misses {
 
 test "a debt waits for takings without interest, and is kept back together with new forfeits" {
   var week = after_trade(:monday, [small_order("Salt & Rye", :crab, 15, :monday)], []).tomorrow()
-  _ = week.deliver_crab(0)
+  week.sit_out_the_day()
   expect (week.kept_back, week.shop.debt, week.shop.purse) == (0, 15, 300)
 
   week = week.tomorrow()
-  _ = week.deliver_crab(1)
+  week.trade_with_crab(1)
   expect (week.kept_back, week.shop.debt, week.shop.purse) == (10, 5, 300)
 
   week = week.tomorrow()
   week.drop_offers()
   week.shop.take_order(small_order("Chez Odile", :cod, 2, :thursday))
-  _ = week.deliver_crab(1)
+  week.trade_with_crab(1)
   expect (week.kept_back, week.shop.debt, week.shop.purse) == (5 + 2, 0, 303)
 }
 
