@@ -1,24 +1,8 @@
 import ./fish { Freshness }
 import ./harbor { Weather }
+import ./screen { draw_page, left_panel }
 import ./shop { Order }
-import ./week { after_trade, morning_after, small_order }
-
-// The words in the panel on the left, with single spaces.
-pub fn left_panel(screen: Str) -> Text {
-  rows = screen.lines().filter_map(row => "{try row.split_text("│").get(1)}")
-  rows.join(" ").words().list().join(" ")
-}
-
-// Draws the morning's page or the evening's, in what the smallest screen leaves between its header
-// and its footer.
-fn drawn(week: Week) -> Text {
-  var session = ui.Session.new((80, 22))
-  frame = session.render((edit provider) => with ui.View = edit provider {
-    if week.takings is none { briefing(week) } else { takings(week) }
-  })
-
-  frame.text()
-}
+import ./week { after_trade, fresh, morning_after, small_order }
 
 fn between(text: Str, start: Str, end: Str) -> Text {
   rest = text.cut_text(start).1 else panic("no {start} in {text}")
@@ -57,7 +41,7 @@ fn busy_day(day: Day, stock: [Crate]) -> Week {
 }
 
 fn expect_whole_shop_page(week: Week) {
-  screen = drawn(week)
+  screen = draw_page(:shop(week)).text()
   expect not screen.contains("…") and screen.contains("Still owed £{week.shop.debt}")
   kept = if week.day() == :sunday { "Left for the gulls" } else { "Kept on ice" }
   spoiled = week.takings?.spoiled else panic("the morning has closed")
@@ -66,7 +50,7 @@ fn expect_whole_shop_page(week: Week) {
 }
 
 fn expect_whole_briefing(week: Week) {
-  screen = drawn(week)
+  screen = draw_page(:briefing(week)).text()
   (words, tip) = (left_panel(screen), advice(week.day()))
   expect not screen.contains("…")
   expect words.contains(week.weather.report) and words.ends_with(tip)
@@ -97,4 +81,20 @@ test "both pages fit more of every species and freshness than the harbor could l
   if week.day() != :sunday {
     for weather in Weather.all { expect_whole_briefing(morning_after(week, weather)) }
   }
+}
+
+test "the last screen counts Sunday's forfeit" {
+  week = after_trade(:sunday, [small_order("Salt & Rye", :crab, 5, :sunday)], [fresh(:crab, 3)])
+  screen = draw_page(:last(week)).text()
+  expect screen.contains("leave with £322.")
+  place = week.auction.rivals.count(rival => rival.shop.profit() > 22) + 1
+  expect screen.contains("{place}. You            +£22")
+}
+
+test "the last screen counts a forfeit that Sunday's takings can't cover" {
+  week = after_trade(:sunday, [small_order("Salt & Rye", :crab, 5, :sunday)], [])
+  screen = draw_page(:last(week)).text()
+  expect screen.contains("leave with £300.") and screen.contains("Still owed £5 ")
+  expect screen.contains("You finish behind") and screen.contains("You             -£5")
+  expect not screen.contains("…")
 }

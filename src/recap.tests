@@ -1,6 +1,7 @@
 import ./bidder { play_week }
 import ./calendar { Day }
 import ./fish { Crate }
+import ./screen { draw_page }
 import ./tactics { Step, decide }
 import ./week { Seed, Week }
 
@@ -99,26 +100,13 @@ fn auction_on(day: Day, seed: Seed, percent: Size) -> Auction {
   play_week(Week.new(seed), :by_market(percent), takes_offers: false)[Int(day)].auction
 }
 
-// What the smallest screen leaves between its header and its footer.
-const page_size = (80, 22)
-
-fn list_page(auction: Auction) -> tui.Frame {
-  var session = ui.Session.new(page_size)
-  session.render((edit provider) => with ui.View = edit provider { show_lots(auction, 0) })
-}
-
-fn reasons_page(auction: Auction, number: Size) -> tui.Frame {
-  var session = ui.Session.new(page_size)
-  session.render((edit provider) => with ui.View = edit provider { show_reasons(auction, number) })
-}
-
 test "each sale names its buyer, and gives the reason of the rival who'd have bid first" (
   day: Day,
   seed: Seed,
   percent: u8,
 ) {
   auction = auction_on(day, seed, percent)
-  rows = list_page(auction).text().lines().map(row => "{row.replace("│", "").trim()}")
+  rows = draw_page(:sales(auction)).text().lines().map(row => "{row.replace("│", "").trim()}")
   for number, lot in auction.lots() {
     highest = lot.plans.map(plan => plan.limit).max()
     seat = lot.plans.find_where(plan => plan.limit == highest) else panic("there are four rivals")
@@ -135,7 +123,7 @@ test "each sale names its buyer, and gives the reason of the rival who'd have bi
 
 // What the list says of a lot, in a week where the player never bids.
 fn account_of(seed: Seed, day: Day, number: Size) -> Text {
-  page = list_page(auction_on(day, seed, 0)).text()
+  page = draw_page(:sales(auction_on(day, seed, 0))).text()
   rows = page.lines().map(row => "{row.replace("│", "").trim()}")
   "{rows[2 * number - 1].split_text("  ").last() else ""}. {rows[2 * number]}"
 }
@@ -189,7 +177,7 @@ test "each rival's box has its own steps, with the main one picked out" (
 ) {
   auction = auction_on(day, seed, percent)
   for number, lot in auction.lots() {
-    page = reasons_page(auction, number)
+    page = draw_page(:reasons(auction, number))
     var main_rows = List<Text>()
     for seat, plan in lot.plans {
       facts = plan.facts

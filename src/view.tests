@@ -2,8 +2,8 @@
 import ./calendar { Day }
 import ./fish { Species }
 import ./game { Scene }
-import ./pages { left_panel }
 import ./pixels
+import ./screen { left_panel, left_rows }
 import ./shop { Order, Shop }
 import ./week { Seed }
 
@@ -369,13 +369,7 @@ test "every day's accounts add up on the screen, and list just what spoiled" {
       if player.app.game.scene == :bidding { player.bid_at(80) } else { player.move_on() }
     }
 
-    // These are the rows of the left panel.
-    rows = player.screen.lines().filter_map(row => "{(try row.split_text("│").get(1)).trim()}")
-    total_at = rows.find_where(row => row.starts_with("Your purse")) else panic("{player.screen}")
-    amounts =
-      rows[..=total_at].filter_map(row => (try row.words().last()).replace("£", "").to_int())
-    gain = player.app.game.week.shop.purse - purse
-    expect amounts.last() == gain and amounts[..amounts.size - 1].sum() == gain
+    expect player.accounts_add_up_to(player.app.game.week.shop.purse - purse)
 
     takings = player.app.game.week.takings else panic("the morning has closed")
     spoiled = Species.all
@@ -384,7 +378,7 @@ test "every day's accounts add up on the screen, and list just what spoiled" {
         if kg > 0 { "{kg} kg tired {species.name}" } else { none }
       })
       .join(", ")
-    expect rows.join(" ")
+    expect left_panel(player.screen)
       .contains("Spoiled overnight {if spoiled.is_empty() { "Nothing" } else { spoiled }} ")
     delivered_kg += takings.deliveries.sum(delivery => delivery.kg)
     spoiled_kg += takings.spoiled.sum(crate => crate.kg)
@@ -960,10 +954,15 @@ fn Player.buy_one_lot(edit self, keys: Str, number: Size, price: Size) {
 
 // The lines of the shop's page down to the purse, with single spaces.
 fn Player.accounts(self) -> List<Text> {
-  rows =
-    @screen.lines().filter_map(row => (try row.split_text("│").get(1)).words().list().join(" "))
+  rows = left_rows(@screen)
   total_at = rows.find_where(row => row.starts_with("Your purse")) else panic("{@screen}")
   rows[..=total_at].filter(row => row.contains("£"))
+}
+
+// Whether the last of those lines shows this gain, and the others add up to it.
+fn Player.accounts_add_up_to(self, gain: Int) -> Bool {
+  amounts = @accounts().filter_map(row => (try row.words().last()).replace("£", "").to_int())
+  amounts.last() == gain and amounts[..amounts.size - 1].sum() == gain
 }
 
 test "a missed order's bonus is kept back from the takings, and counts in the standings" {
@@ -1052,10 +1051,8 @@ test "the shop's page accounts for every pound, in any week" (seed: Seed, percen
       }
     }
 
-    amounts =
-      player.accounts().filter_map(row => (try row.words().last()).replace("£", "").to_int())
     gain = player.app.game.week.shop.purse - purse
-    expect amounts.last() == gain and amounts[..amounts.size - 1].sum() == gain
+    expect player.accounts_add_up_to(gain)
     expect player.number_after("Your purse is now £") == purse + gain
     expect not player.accounts().has("Forfeits -£0")
     debt = player.app.game.week.shop.debt

@@ -1,9 +1,7 @@
 import arrays
-import extra/term_ui as ui
 import ./bidder { Bidder, play_morning, play_week, take_offers }
 import ./fish { Freshness, Species, percent_of }
 import ./lot { Lot }
-import ./pages
 import ./shop { Order }
 import ./tactics { Reason }
 
@@ -277,7 +275,7 @@ fn owing_crab(hearts: Hearts) -> Week {
   week
 }
 
-fn fresh(species: Species, kg: Size) -> Crate { Crate { species, kg, freshness: :prime } }
+pub fn fresh(species: Species, kg: Size) -> Crate { Crate { species, kg, freshness: :prime } }
 
 // Takes no offer, buys nothing, and trades with what's on ice.
 fn Week.sit_out_the_day(edit self) { play_morning(edit self, :idle) }
@@ -475,24 +473,4 @@ test "a debt neither limits a bid nor changes what a crate is worth" {
   expect week.shop.debt > week.shop.purse
   expect week.shop.appraise(lot.crate, :tuesday) == Shop.new(300).appraise(lot.crate, :tuesday)
   expect week.bid() and week.shop.purse == 300 - lot.price and week.shop.debt == 900
-}
-
-test "the last screen counts Sunday's forfeit" {
-  week = after_trade(:sunday, [small_order("Salt & Rye", :crab, 5, :sunday)], [fresh(:crab, 3)])
-  var session = ui.Session.new((80, 22))
-  screen =
-    session.render((edit provider) => with ui.View = edit provider { pages.result(week) }).text()
-  expect screen.contains("leave with £322.")
-  place = week.auction.rivals.count(rival => rival.shop.profit() > 22) + 1
-  expect screen.contains("{place}. You            +£22")
-}
-
-test "the last screen counts a forfeit that Sunday's takings can't cover" {
-  week = after_trade(:sunday, [small_order("Salt & Rye", :crab, 5, :sunday)], [])
-  var session = ui.Session.new((80, 22))
-  screen =
-    session.render((edit provider) => with ui.View = edit provider { pages.result(week) }).text()
-  expect screen.contains("leave with £300.") and screen.contains("Still owed £5 ")
-  expect screen.contains("You finish behind") and screen.contains("You             -£5")
-  expect not screen.contains("…")
 }
