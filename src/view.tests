@@ -1,4 +1,5 @@
 // These play the game through its real view, on a Session in place of a terminal.
+import ./bidder { Bidder }
 import ./calendar { Day }
 import ./fish { Species }
 import ./game { Scene }
@@ -7,7 +8,20 @@ import ./screen { left_panel, left_rows }
 import ./shop { Order, Shop }
 import ./week { Seed }
 
-type Player { app: App, session: ui.Session, screen: Text = "" }
+// `now` follows the session's clock, which only a view can read.
+type Player { app: App, session: ui.Session, now: Duration = 0s, screen: Text = "" }
+
+fn Player.advance(edit self, time: Duration) {
+  @session.advance(time)
+  @now += time
+}
+
+// The same game at the same moment on a second terminal, to try a key without disturbing this one.
+fn Player.twin(self, size: (Int, Int) = (80, 24)) -> Player {
+  var twin = Player { app: @app, session: ui.Session.new(size) }
+  twin.advance(@now)
+  twin
+}
 
 fn Player.draw(edit self) {
   frame = @session.render((edit provider) => with ui.View = edit provider { show(edit @app) })
@@ -16,14 +30,14 @@ fn Player.draw(edit self) {
 
 // Types these keys a moment after the last frame.
 fn Player.press(edit self, keys: Str) {
-  @session.advance(1ms)
+  @advance(1ms)
   @session.send_keys(keys, uses_alt: false)
   @draw()
 }
 
 // Lets the next timer fall due, with these keys already waiting.
 fn Player.beat(edit self, keys: Str = "") {
-  @session.advance(@session.next_timeout() else panic("no timer is running"))
+  @advance(@session.next_timeout() else panic("no timer is running"))
   @session.send_keys(keys)
   @draw()
 }
@@ -39,13 +53,67 @@ fn Player.number_after(self, text: Str) -> Int? {
 const digits = ascii_set("0123456789")
 const not_digits = ascii_set_where(byte => not byte.is_digit())
 
+// The keys that take as many offers as there's room for.
+const take_all = "1234\r"
+
 // Presses Enter. On the page of offers, it first marks all that it can.
 fn Player.move_on(edit self) {
-  @press(if @app.game.scene == :offers { "1234\r" } else { "\r" })
+  @press(if @app.game.scene == :offers { take_all } else { "\r" })
+}
+
+// Plays on to this scene without drawing the ones between, which would be slow. It takes every
+// offer that it can.
+fn Player.play_until(edit self, scene: Scene, bidder: Bidder) {
+  while @app.game.scene != scene {
+    if @app.game.scene == :bidding {
+      @bid_from(bidder.limit(@app.game.week))
+    } else {
+      for who in Restaurant.all { @app.handle(:mark(who), @now) }
+      @app.handle(:proceed, @now)
+    }
+  }
+
+  @draw()
+}
+
+// Runs the clock until the lot is over, and bids at each price from this one down.
+fn Player.bid_from(edit self, limit: Int) {
+  while @app.game.scene == :bidding {
+    // App matches a bid to the screen as it was before this instant, so each price needs its own.
+    @advance(1ms)
+    if @app.game.week.auction.lot.price <= limit { @app.bid(@now) }
+    @app.handle(:beat, @now)
+  }
+}
+
+// Sits out the lots before the one with this number, and watches its clock fall to this price.
+fn Player.wait_for_price(edit self, number: Int, price: Int) {
+  while @app.game.week.auction.earlier.size + 1 < number { @press("s\r") }
+  @press("\r")
+  while @number_after("SPACE buys at £") != price { @beat() }
+}
+
+// From the page of offers, presses the keys in `choice`, buys each of these lots by its number and
+// price, and sits out the rest. Ends on the shop's page.
+fn Player.buy_lots(edit self, choice: Str, lots: [(Int, Int)]) {
+  @press(choice)
+  for (number, price) in lots {
+    @wait_for_price(number, price)
+    @press(" ")
+    expect @number_after("SOLD to you, £") == price
+  }
+
+  @sit_out_the_rest()
+  @press("\r\r")
+  expect @app.game.week.spent() == lots.sum(lot => lot.1)
+}
+
+fn at_the_welcome(seed: Seed, size: (Int, Int) = (80, 24)) -> Player {
+  Player { app: App.new(seed), session: ui.Session.new(size) }
 }
 
 fn at_the_offers(seed: Seed, size: (Int, Int) = (80, 24)) -> Player {
-  var player = Player { app: App.new(seed), session: ui.Session.new(size) }
+  var player = at_the_welcome(seed, size)
   player.press("\r\r")
   player
 }
@@ -195,7 +263,7 @@ test "the clock waits while the game is paused or the window is too small" {
   }
 
   player.draw()
-  player.session.advance(1m)
+  player.advance(1m)
   player.press(" ")
   lot = player.app.game.week.auction.lot
   expect lot.is_open() and lot.price == lot.opening
@@ -211,7 +279,7 @@ test "it takes a second Q to quit" {
 }
 
 test "one Q quits from the welcome screen and the last screen, paused or not, at any size" {
-  var player = Player { app: App.new(3), session: ui.Session.new((80, 24)) }
+  var player = at_the_welcome(3)
   if each(true, false) { player.sit_out_the_week() }
   player.press(each("", "p"))
   player.session.resize(each((80, 24), (40, 10)))
@@ -318,20 +386,6 @@ test "a whole week fits the screen, and ends with the standings" {
   }
 }
 
-// Runs the clock without drawing it, and bids at this share of the crate's worth to the player.
-fn Player.bid_at(edit self, percent: Int) {
-  week = @app.game.week
-  limit = week.shop.appraise(week.auction.lot.crate, week.day()).pounds * percent / 100
-  var time = 1h
-  while @app.game.scene == :bidding {
-    time += 1s
-    if @app.game.week.auction.lot.price <= limit { @app.bid(time) }
-    if @app.game.scene == :bidding { @app.handle(:beat, time) }
-  }
-
-  @draw()
-}
-
 type Boldness = Int where 40 <= it <= 120
 
 test "nothing is cut off on the smallest screen, in any week" (seed: Seed, percent: Boldness) {
@@ -349,7 +403,11 @@ test "nothing is cut off on the smallest screen, in any week" (seed: Seed, perce
       player.press("w")
     }
 
-    if player.app.game.scene == :bidding { player.bid_at(percent) } else { player.move_on() }
+    if player.app.game.scene == :bidding {
+      player.play_until(:sold, :by_worth(percent))
+    } else {
+      player.move_on()
+    }
   }
 
   week = player.app.game.week
@@ -365,10 +423,7 @@ test "every day's accounts add up on the screen, and list just what spoiled" {
   var player = in_the_hall(3), delivered_kg = 0, spoiled_kg = 0
   for _ in 0..7 {
     purse = player.app.game.week.shop.purse
-    while player.app.game.scene != :takings {
-      if player.app.game.scene == :bidding { player.bid_at(80) } else { player.move_on() }
-    }
-
+    player.play_until(:takings, :by_worth(80))
     expect player.accounts_add_up_to(player.app.game.week.shop.purse - purse)
 
     takings = player.app.game.week.takings else panic("the morning has closed")
@@ -404,7 +459,7 @@ fn Player.wait(edit self, time: Duration) {
     @beat()
   }
 
-  @session.advance(left)
+  @advance(left)
   @draw()
 }
 
@@ -485,7 +540,7 @@ fn Player.can_reach_the_sales(self) -> Bool {
   footer = @screen.lines().last() else panic("{@screen}")
   offered = footer.split_text("  ").filter_map(help => "{try help.words().first()}")
   @shows("The morning's sales") or offered.any(key => {
-    var other = Player { app: @app, session: ui.Session.new((80, 24)) }
+    var other = @twin()
     other.press(if key == "Enter" { "\r" } else { key })
     other.shows("The morning's sales")
   })
@@ -582,7 +637,7 @@ test "R does nothing while paused" {
 }
 
 test "R does nothing on any other screen" {
-  var player = Player { app: App.new(21), session: ui.Session.new((80, 24)) }
+  var player = at_the_welcome(21)
   player.draw()
 
   // The welcome, the briefing, the offers, the hall's three scenes, the recap's two, and the last
@@ -624,10 +679,9 @@ test "the clock offers a price just when Space would pay it" (seed: Seed, moves:
   player.press("\r")
   for move in moves.first_items(20) {
     if move is some(key) { player.press(key.bytes) } else { player.wait(1s) }
-    var bidder = Player { app: player.app, session: ui.Session.new((80, 24)) }
-    bidder.session.advance(1h)
-    bidder.press(" ")
-    paid = player.app.game.week.shop.purse - bidder.app.game.week.shop.purse
+    var buyer = player.twin()
+    buyer.press(" ")
+    paid = player.app.game.week.shop.purse - buyer.app.game.week.shop.purse
     expect player.number_after("SPACE buys at £") == if paid > 0 { paid } else { none }
   }
 }
@@ -739,7 +793,7 @@ test "X takes no offer, whatever is marked, and neither it nor a digit works whi
 }
 
 test "the digits and X do nothing on any other screen" {
-  var player = Player { app: App.new(21), session: ui.Session.new((80, 24)) }
+  var player = at_the_welcome(21)
 
   // The welcome, the briefing, the hall's three scenes, the recap's two, the shop and the last.
   to_recap = "\rs".repeat(9) + "\r"
@@ -809,7 +863,11 @@ test "fish on ice counts toward an offer only if it's fresh enough" {
         }
       }
 
-      if player.app.game.scene == :bidding { player.bid_at(90) } else { player.move_on() }
+      if player.app.game.scene == :bidding {
+        player.play_until(:sold, :by_worth(90))
+      } else {
+        player.move_on()
+      }
     }
   }
 
@@ -941,17 +999,6 @@ test "the longest name fits beside its last chance" {
   expect player.shows("Lot 8 of 10") and player.shows("Last chance: The Net Loft")
 }
 
-// From the page of offers, presses these keys, buys one lot at this price and sits out the rest.
-// Ends on the shop's page.
-fn Player.buy_one_lot(edit self, keys: Str, number: Size, price: Size) {
-  @press(keys + "s\r".repeat(number - 1) + "\r")
-  while @number_after("SPACE buys at £") != price { @beat() }
-  @press(" ")
-  expect @number_after("SOLD to you, £") == price
-  @sit_out_the_rest()
-  @press("\r\r")
-}
-
 // The lines of the shop's page down to the purse, with single spaces.
 fn Player.accounts(self) -> List<Text> {
   rows = left_rows(@screen)
@@ -970,7 +1017,7 @@ test "a missed order's bonus is kept back from the takings, and counts in the st
   hall.press("14\r")
   expect hall.shows("Worth £66 to you")
 
-  player.buy_one_lot("14\r", 1, 50)
+  player.buy_lots("14\r", [(1, 50)])
   expect player.app.game.week.auction.lots().map(lot => Int(lot.price))
     == [50, 57, 33, 46, 64, 77, 10, 40, 52, 36]
   expect player.accounts() == [
@@ -987,16 +1034,16 @@ test "a missed order's bonus is kept back from the takings, and counts in the st
 
 test "an offer that was left has no forfeit, and the rivals take no notice of one" {
   var player = at_the_offers(21), forfeiter = at_the_offers(21)
-  player.buy_one_lot("4\r", 1, 50)
+  player.buy_lots("4\r", [(1, 50)])
   expect not player.shows("Forfeits") and player.number_after("Your purse is now £") == 137
 
-  forfeiter.buy_one_lot("14\r", 1, 50)
+  forfeiter.buy_lots("14\r", [(1, 50)])
   expect forfeiter.app.game.week.auction == player.app.game.week.auction
 }
 
 test "the forfeits for two missed orders share a line" {
   var player = at_the_offers(21)
-  player.buy_one_lot("14\r", 3, 43)
+  player.buy_lots("14\r", [(3, 43)])
   expect player.accounts() == [
     "Grand Hotel 0/2 kg turbot, missed +£0",
     "The Net Loft 0/6 kg cod, missed +£0",
@@ -1009,12 +1056,12 @@ test "the forfeits for two missed orders share a line" {
 
 test "a forfeit waits for the due day, and is paid once, however often the recap is read" {
   var player = at_the_offers(21)
-  player.buy_one_lot("34\r", 1, 50)
+  player.buy_lots("34\r", [(1, 50)])
   expect player.shows("0/8 kg plaice, open") and not player.shows("Forfeits")
   expect player.number_after("Your purse is now £") == 137
 
   player.press("\r\r")
-  player.buy_one_lot("x", 1, 81)
+  player.buy_lots("x", [(1, 81)])
   for _ in 0..=3 {
     expect player.accounts() == [
       "Chez Odile 0/8 kg plaice, missed +£0",
@@ -1028,10 +1075,7 @@ test "a forfeit waits for the due day, and is paid once, however often the recap
 
   // Wednesday needs takings, or there'd be nothing to keep a second forfeit from.
   player.press("\r\rx")
-  while player.app.game.scene != :takings {
-    if player.app.game.scene == :bidding { player.bid_at(120) } else { player.move_on() }
-  }
-
+  player.play_until(:takings, :by_worth(120))
   expect player.shows("Wednesday in your shop") and not player.shows("Forfeits")
   week = player.app.game.week
   takings = week.takings?.pounds() else panic("the morning has closed")
@@ -1043,14 +1087,7 @@ test "the shop's page accounts for every pound, in any week" (seed: Seed, percen
   var player = at_the_offers(seed)
   for _ in Day.all {
     purse = player.app.game.week.shop.purse
-    while player.app.game.scene != :takings {
-      match player.app.game.scene {
-        :bidding => player.bid_at(percent)
-        :showing | :sold => player.app.handle(:proceed, 0s)  // Drawing these would be slow.
-        else => player.move_on()
-      }
-    }
-
+    player.play_until(:takings, :by_worth(percent))
     gain = player.app.game.week.shop.purse - purse
     expect player.accounts_add_up_to(gain)
     expect player.number_after("Your purse is now £") == purse + gain
@@ -1081,7 +1118,7 @@ test "forfeits that no takings cover stay owed, and count against the profit to 
 
 test "a crate that would make £4 leaves the player £4 better off, even with orders missed" {
   var player = at_the_offers(21)
-  player.buy_one_lot("14\r", 10, 50)
+  player.buy_lots("14\r", [(10, 50)])
   expect player.accounts().has("Forfeits -£15") and not player.shows("Still owed")
   expect player.number_after("Your purse is now £") == 80
 
@@ -1092,7 +1129,7 @@ test "a crate that would make £4 leaves the player £4 better off, even with or
 
 test "what one day's takings can't cover is kept back from the next day's" {
   var player = at_the_offers(21)
-  player.buy_one_lot("14\r", 7, 20)
+  player.buy_lots("14\r", [(7, 20)])
   for _ in 0..=3 {
     expect player.accounts()[2..] == [
       "Counter 4 kg +£12",
@@ -1105,7 +1142,7 @@ test "what one day's takings can't cover is kept back from the next day's" {
   }
 
   player.press("\r\r")
-  player.buy_one_lot("x", 1, 81)
+  player.buy_lots("x", [(1, 81)])
   expect player.accounts() == [
     "Counter 4 kg +£12",
     "Forfeits -£3",
@@ -1143,25 +1180,6 @@ test "an offer has no warning if there's just enough for it, or if it isn't due 
   expect not player.hopeless_offers().has(number)
 }
 
-// Plays on to this scene without drawing the ones between. It takes every offer that it can, and
-// bids at this share of each crate's market value, whatever the shop needs.
-fn Player.hoard_until(edit self, scene: Scene, percent: Int) {
-  var time = 1h
-  while @app.game.scene != scene {
-    time += 1s
-    lot = @app.game.week.auction.lot
-    if @app.game.scene == :bidding {
-      if lot.price * 100 <= lot.crate.market_value() * percent { @app.bid(time) }
-      @app.handle(:beat, time)
-    } else {
-      for who in Restaurant.all { @app.handle(:mark(who), time) }
-      @app.handle(:proceed, time)
-    }
-  }
-
-  @draw()
-}
-
 // Whether today's trade would miss this order even if the player were given the whole catch.
 fn is_sure_to_be_missed(week: Week, order: Order) -> Bool {
   var best = Shop.new(0)
@@ -1176,14 +1194,14 @@ test "just the offers that are sure to be missed have a warning, in any week" (
 ) {
   var player = at_the_offers(seed)
   for _ in Day.all {
-    player.hoard_until(:offers, percent)
+    player.play_until(:offers, :by_market(percent))
     week = player.app.game.week
     doomed = week.offers.filter(offer => is_sure_to_be_missed(week, offer.order))
     expect player.hopeless_offers()
       == Restaurant.all
         .filter(who => doomed.any(offer => who.placed(offer.order)))
         .map(who => Int(who) + 1)
-    player.hoard_until(:takings, percent)
+    player.play_until(:takings, :by_market(percent))
   }
 }
 
@@ -1250,7 +1268,7 @@ test "just the second Q of a pause quits, and the warning shows from the first" 
 
 test "no keystroke but Ctrl-C loses a week, in any scene, paused or not, at any size" {
   set_time_limit(120s)
-  var start = Player { app: App.new(21), session: ui.Session.new((80, 24)) }
+  var start = at_the_welcome(21)
 
   // Each of these leads on to the next scene, from the briefing to the shop's page.
   steps: List<Text> = ["\r", "\r", "x", "\r", "s", "\rs".repeat(9) + "\r", "w", "w\r"]
@@ -1259,50 +1277,21 @@ test "no keystroke but Ctrl-C loses a week, in any scene, paused or not, at any 
   for byte in 0..128 {
     if byte == 3 { continue }
     for alt in ["", "\x1b"] {
-      var player = Player { app: start.app, session: ui.Session.new(size) }
+      var player = start.twin(size)
       player.press("{alt}{Char(u8(byte))}")
       expect not player.session.has_quit() and player.app.game.scene != :welcome
     }
   }
 }
 
-// From the briefing, presses these keys at the offers, buys these lots at these prices and sits out
-// the rest. Ends on the shop's page.
-fn Player.buy_lots(edit self, keys: Str, lots: [(Int, Int)]) {
-  @press("\r" + keys)
-  var time = 1h
-  while @app.game.scene != :takings {
-    time += 1s
-    auction = @app.game.week.auction
-    if @app.game.scene != :bidding {
-      @app.handle(:proceed, time)
-    } else if lots.has((auction.earlier.size + 1, auction.lot.price)) {
-      @app.bid(time)
-    } else {
-      @app.handle(:beat, time)
-    }
-  }
-
-  expect @app.game.week.spent() == lots.sum(lot => lot.1)
-  @draw()
-}
-
-fn at_the_briefing(seed: Seed) -> Player {
-  var player = Player { app: App.new(seed), session: ui.Session.new((80, 24)) }
-  player.press("\r")
-  player
-}
-
-const take_all = "1234\r"
-
 test "the briefing shows its whole tip with eleven crates on ice" {
-  var player = at_the_briefing(33)
+  var player = at_the_offers(33)
   player.buy_lots(take_all, [(4, 51), (9, 31), (10, 49)])
-  player.press("\r")
+  player.press("\r\r")
   player.buy_lots(take_all, [(2, 30), (4, 37), (7, 56), (9, 85)])
-  player.press("\r")
+  player.press("\r\r")
   player.buy_lots(take_all, [(2, 73), (5, 35), (6, 77), (8, 30), (10, 40)])
-  player.press("\r")
+  player.press("\r\r")
   player.buy_lots("x", [(1, 24), (2, 129), (4, 56), (5, 87), (7, 54), (8, 84), (10, 46)])
   player.press("\r")
   expect player.shows("Friday morning") and player.shows("On ice      79 kg")
@@ -1314,7 +1303,7 @@ test "the briefing shows its whole tip with eleven crates on ice" {
 }
 
 test "the shop's page shows all the fish that's left after a week of hoarding" {
-  var player = at_the_briefing(63)
+  var player = at_the_offers(63)
   mornings: List<List<(Int, Int)>> = [
     [(2, 66), (5, 41), (6, 38)],
     [(3, 72), (5, 53), (7, 59)],
@@ -1325,7 +1314,7 @@ test "the shop's page shows all the fish that's left after a week of hoarding" {
     [(2, 112), (4, 167), (6, 127), (7, 36), (9, 46), (10, 36)],
   ]
   for day, lots in mornings {
-    if day > 0 { player.press("\r") }
+    if day > 0 { player.press("\r\r") }
     player.buy_lots(take_all, lots)
   }
 
@@ -1352,14 +1341,15 @@ test "nothing is cut off for a player who hoards, at any size that shows the hal
   for day in Day.all {
     next: Scene = if day == :sunday { :week_over } else { :briefing }
     for scene in [Scene.offers, :bidding, :sold, :recap(0), :takings, next] {
-      player.hoard_until(scene, percent)
+      player.play_until(scene, :by_market(percent))
       expect not player.shows("…")
     }
   }
 }
 
 test "the briefing gives the counter's limits, under the time and the weather" {
-  player = at_the_briefing(21)
+  var player = at_the_welcome(21)
+  player.press("\r")
   expect player.shows("Monday 5:00 am · Flat calm")
   expect player.shows("Mackerel  Plaice    Cod       Crab      Turbot")
   expect player.shows("6 kg      4 kg      5 kg      3 kg      2 kg")
@@ -1413,8 +1403,8 @@ test "the last screen's verdict turns on a single pound, as the clock said it wo
     (53, "You'd make £1 ", 122, "You finish ahead, but the old hands did better."),
   )
   var player = at_the_offers(21)
-  player.press("x" + "s\r".repeat(9) + "\r")
-  while player.number_after("SPACE buys at £") != price { player.beat() }
+  player.press("x")
+  player.wait_for_price(10, price)
   expect player.shows("Lot 10 of 10") and player.shows(forecast)
   player.press(" ")
   player.sit_out_the_week()
