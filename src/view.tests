@@ -445,9 +445,9 @@ test "every day's accounts add up on the screen, and list just what spoiled" {
 
 test "the week after the highest seed can be played again too" {
   var player = in_the_hall(4_294_967_295)
-  player.press("xs\r".repeat(120))
+  player.sit_out_the_week()
   player.press("n")
-  player.press("xs\r".repeat(120))
+  player.sit_out_the_week()
   expect player.number_after("use --seed ") == 0
 }
 
@@ -636,30 +636,43 @@ test "R does nothing while paused" {
   expect player.shows("Monday in your shop")
 }
 
-test "R does nothing on any other screen" {
-  var player = at_the_welcome(21)
-  player.draw()
+// Each scene in turn, with the keys that lead to it from the one before. `choice` is the keys for
+// the page of offers. The recap is on its second lot, so that a jump back to the first would show.
+fn tour(choice: Str) -> List<(Scene, Text)> {
+  [
+    (:welcome, ""),
+    (:briefing, "\r"),
+    (:offers, "\r"),
+    (:showing, choice),
+    (:bidding, "\r"),
+    (:sold, "s"),
+    (:recap(1), "\rs".repeat(9) + "\r\x1b[B"),
+    (:reasons(1), "w"),
+    (:takings, "w\r"),
+    (:week_over, to_the_last_screen),
+  ]
+}
 
-  // The welcome, the briefing, the offers, the hall's three scenes, the recap's two, and the last
-  // screen.
-  for keys in [
-    "",
-    "\r",
-    "\r",
-    "x",
-    "\r",
-    "s",
-    "\rs".repeat(9) + "\r\x1b[B",
-    "w",
-    "xs\r".repeat(120),
-  ] {
+// Runs the check in each of those scenes, once with an offer taken and once without.
+fn in_every_scene(except: [Scene], check: fn(Player)) {
+  var player = at_the_welcome(21)
+  for (scene, keys) in tour(each("x", "1\r")) {
     player.press(keys)
-    (game, screen) = (player.app.game, player.screen)
-    player.press("r")
-    expect player.app.game == game and player.screen == screen
+    expect player.app.game.scene == scene
+    if not except.has(scene) { check(player) }
   }
 
   expect player.shows("The week is over")
+}
+
+fn expect_ignored(player: Player, key: Str) {
+  var twin = player.twin()
+  twin.press(key)
+  expect twin.app.game == player.app.game and twin.screen == player.screen
+}
+
+test "R does nothing on any other screen" {
+  in_every_scene(except: [:takings], player => expect_ignored(player, "r"))
 }
 
 test "a paused clock says so, and doesn't offer the crate" {
@@ -793,20 +806,9 @@ test "X takes no offer, whatever is marked, and neither it nor a digit works whi
 }
 
 test "the digits and X do nothing on any other screen" {
-  var player = at_the_welcome(21)
-
-  // The welcome, the briefing, the hall's three scenes, the recap's two, the shop and the last.
-  to_recap = "\rs".repeat(9) + "\r"
-  for keys in ["", "\r", "\r1\r", "\r", "s", to_recap, "w", "w\r", "xs\r".repeat(120)] {
-    player.press(keys)
-    (game, screen) = (player.app.game, player.screen)
-    for key in ["1", "2", "3", "4", "x", "X"] {
-      player.press(key)
-      expect player.app.game == game and player.screen == screen
-    }
-  }
-
-  expect player.shows("The week is over")
+  in_every_scene(except: [:offers], player => {
+    for key in ["1", "2", "3", "4", "x", "X"] { expect_ignored(player, key) }
+  })
 }
 
 // Sits out every lot, from the first of the morning until the next morning's offers.
@@ -1098,8 +1100,11 @@ test "the shop's page accounts for every pound, in any week" (seed: Seed, percen
   }
 }
 
-// Takes no more offers, buys nothing more, and ends on the last screen.
-fn Player.sit_out_the_week(edit self) { @press("xs\r".repeat(120)) }
+// X declines the offers, S ends a lot, and Enter moves on from every other screen. None of them
+// leaves the last screen, so there can be more than a week needs.
+const to_the_last_screen: Text = "xs\r".repeat(120)
+
+fn Player.sit_out_the_week(edit self) { @press(to_the_last_screen) }
 
 test "forfeits that no takings cover stay owed, and count against the profit to the end" {
   var player = at_the_offers(21)
@@ -1268,20 +1273,20 @@ test "just the second Q of a pause quits, and the warning shows from the first" 
 
 test "no keystroke but Ctrl-C loses a week, in any scene, paused or not, at any size" {
   set_time_limit(120s)
-  var start = at_the_welcome(21)
-
-  // Each of these leads on to the next scene, from the briefing to the shop's page.
-  steps: List<Text> = ["\r", "\r", "x", "\r", "s", "\rs".repeat(9) + "\r", "w", "w\r"]
-  start.press(steps[..=each(0..steps.size)].join("") + each("", "p"))
+  pause = each("", "p")
   size = each((80, 24), (79, 24))
-  for byte in 0..128 {
-    if byte == 3 { continue }
-    for alt in ["", "\x1b"] {
-      var player = start.twin(size)
-      player.press("{alt}{Char(u8(byte))}")
-      expect not player.session.has_quit() and player.app.game.scene != :welcome
+  in_every_scene(except: [:welcome, :week_over], visitor => {
+    var start = visitor.twin()
+    start.press(pause)
+    for byte in 0..128 {
+      if byte == 3 { continue }
+      for alt in ["", "\x1b"] {
+        var player = start.twin(size)
+        player.press("{alt}{Char(u8(byte))}")
+        expect not player.session.has_quit() and player.app.game.scene != :welcome
+      }
     }
-  }
+  })
 }
 
 test "the briefing shows its whole tip with eleven crates on ice" {
