@@ -1,128 +1,16 @@
 // These play the game through its real view, on a Session in place of a terminal.
-import ./bidder { Bidder }
 import ./calendar { Day }
 import ./fish { Species }
 import ./game { Scene }
 import ./pixels
+import ./player {
+  Boldness, Key, Player, at_the_offers, at_the_welcome, in_the_hall, take_all, to_the_last_screen,
+}
 import ./screen { left_panel, left_rows }
 import ./shop { Order, Shop }
 import ./week { Seed }
 
-// `now` follows the session's clock, which only a view can read.
-type Player { app: App, session: ui.Session, now: Duration = 0s, screen: Text = "" }
-
-fn Player.advance(edit self, time: Duration) {
-  @session.advance(time)
-  @now += time
-}
-
-// The same game at the same moment on a second terminal, to try a key without disturbing this one.
-fn Player.twin(self, size: (Int, Int) = (80, 24)) -> Player {
-  var twin = Player { app: @app, session: ui.Session.new(size) }
-  twin.advance(@now)
-  twin
-}
-
-fn Player.draw(edit self) {
-  frame = @session.render((edit provider) => with ui.View = edit provider { show(edit @app) })
-  @screen = frame.text()
-}
-
-// Types these keys a moment after the last frame.
-fn Player.press(edit self, keys: Str) {
-  @advance(1ms)
-  @session.send_keys(keys, uses_alt: false)
-  @draw()
-}
-
-// Lets the next timer fall due, with these keys already waiting.
-fn Player.beat(edit self, keys: Str = "") {
-  @advance(@session.next_timeout() else panic("no timer is running"))
-  @session.send_keys(keys)
-  @draw()
-}
-
-fn Player.shows(self, text: Str) -> Bool { @screen.contains(text) }
-
-// The number that follows this text on the screen.
-fn Player.number_after(self, text: Str) -> Int? {
-  rest = try @screen.cut_text(text).1
-  rest[..rest.bytes.skip(0, digits)].to_int()
-}
-
-const digits = ascii_set("0123456789")
 const not_digits = ascii_set_where(byte => not byte.is_digit())
-
-// The keys that take as many offers as there's room for.
-const take_all = "1234\r"
-
-// Presses Enter. On the page of offers, it first marks all that it can.
-fn Player.move_on(edit self) {
-  @press(if @app.game.scene == :offers { take_all } else { "\r" })
-}
-
-// Plays on to this scene without drawing the ones between, which would be slow. It takes every
-// offer that it can.
-fn Player.play_until(edit self, scene: Scene, bidder: Bidder) {
-  while @app.game.scene != scene {
-    if @app.game.scene == :bidding {
-      @bid_from(bidder.limit(@app.game.week))
-    } else {
-      for who in Restaurant.all { @app.handle(:mark(who), @now) }
-      @app.handle(:proceed, @now)
-    }
-  }
-
-  @draw()
-}
-
-// Runs the clock until the lot is over, and bids at each price from this one down.
-fn Player.bid_from(edit self, limit: Int) {
-  while @app.game.scene == :bidding {
-    // App matches a bid to the screen as it was before this instant, so each price needs its own.
-    @advance(1ms)
-    if @app.game.week.auction.lot.price <= limit { @app.bid(@now) }
-    @app.handle(:beat, @now)
-  }
-}
-
-// Sits out the lots before the one with this number, and watches its clock fall to this price.
-fn Player.wait_for_price(edit self, number: Int, price: Int) {
-  while @app.game.week.auction.earlier.size + 1 < number { @press("s\r") }
-  @press("\r")
-  while @number_after("SPACE buys at £") != price { @beat() }
-}
-
-// From the page of offers, presses the keys in `choice`, buys each of these lots by its number and
-// price, and sits out the rest. Ends on the shop's page.
-fn Player.buy_lots(edit self, choice: Str, lots: [(Int, Int)]) {
-  @press(choice)
-  for (number, price) in lots {
-    @wait_for_price(number, price)
-    @press(" ")
-    expect @number_after("SOLD to you, £") == price
-  }
-
-  @sit_out_the_rest()
-  @press("\r\r")
-  expect @app.game.week.spent() == lots.sum(lot => lot.1)
-}
-
-fn at_the_welcome(seed: Seed, size: (Int, Int) = (80, 24)) -> Player {
-  Player { app: App.new(seed), session: ui.Session.new(size) }
-}
-
-fn at_the_offers(seed: Seed, size: (Int, Int) = (80, 24)) -> Player {
-  var player = at_the_welcome(seed, size)
-  player.press("\r\r")
-  player
-}
-
-fn in_the_hall(seed: Seed, size: (Int, Int) = (80, 24)) -> Player {
-  var player = at_the_offers(seed, size)
-  player.move_on()
-  player
-}
 
 test "the hall shows the crate, the lots to come, the rivals and the purse" {
   player = in_the_hall(3)
@@ -386,8 +274,6 @@ test "a whole week fits the screen, and ends with the standings" {
   }
 }
 
-type Boldness = Int where 40 <= it <= 120
-
 test "nothing is cut off on the smallest screen, in any week" (seed: Seed, percent: Boldness) {
   set_time_limit(120s)
   var player = in_the_hall(seed)
@@ -451,18 +337,6 @@ test "the week after the highest seed can be played again too" {
   expect player.number_after("use --seed ") == 0
 }
 
-// Lets this much time pass, and draws each beat that falls due.
-fn Player.wait(edit self, time: Duration) {
-  var left = time
-  while @session.next_timeout() is some(timeout) and timeout <= left {
-    left -= timeout
-    @beat()
-  }
-
-  @advance(left)
-  @draw()
-}
-
 fn Player.press_space_for_a_minute(edit self) {
   for _ in 0..60 {
     @press(" ")
@@ -512,12 +386,6 @@ test "every finished lot waits for Enter, whether it was sold or withdrawn" {
   expect withdrawn > 0
 }
 
-// Sits out each lot that's left this morning, and stays on the last sale.
-fn Player.sit_out_the_rest(edit self) {
-  @press("s")
-  while not @app.game.week.auction.is_over() { @press("\rs") }
-}
-
 fn Player.selects_first_sale(self) -> Bool { @shows("The morning's sales") and @shows("▶  1 ") }
 
 test "R goes back from the shop's page to a recap that was skipped" {
@@ -544,23 +412,6 @@ fn Player.can_reach_the_sales(self) -> Bool {
     other.press(if key == "Enter" { "\r" } else { key })
     other.shows("The morning's sales")
   })
-}
-
-table Key | bytes: Str {
-  enter   | "\r"
-  space   | " "
-  up      | "\x1b[A"
-  down    | "\x1b[B"
-  n       | "n"
-  p       | "p"
-  r       | "r"
-  s       | "s"
-  w       | "w"
-  x       | "x"
-  one     | "1"
-  two     | "2"
-  three   | "3"
-  four    | "4"
 }
 
 test "no keys lose the recap before bed, or change the week" (
@@ -752,13 +603,6 @@ test "the last lot that suits today's order names its restaurant, until the hamm
   expect not player.shows("Last chance")
 }
 
-// The row that has this text, and the two below it.
-fn Player.rows_from(self, text: Str) -> Text {
-  rows = @screen.lines()
-  top = rows.find_where(row => row.contains(text)) else panic("{@screen}")
-  rows[top..].first_items(3).join("\n")
-}
-
 fn Player.marks(self) -> List<Int> { [1, 2, 3, 4].filter(number => @shows("[✓] {number} ")) }
 
 test "Enter takes the marked offers on the terms shown, and a fourth mark is refused" {
@@ -809,12 +653,6 @@ test "the digits and X do nothing on any other screen" {
   in_every_scene(except: [:offers], player => {
     for key in ["1", "2", "3", "4", "x", "X"] { expect_ignored(player, key) }
   })
-}
-
-// Sits out every lot, from the first of the morning until the next morning's offers.
-fn Player.sit_out_until_offers(edit self) {
-  @sit_out_the_rest()
-  @press("\r\r\r\r")
 }
 
 test "open orders count toward the three, and their restaurants make no offer" {
@@ -1099,12 +937,6 @@ test "the shop's page accounts for every pound, in any week" (seed: Seed, percen
     player.press("\r")
   }
 }
-
-// X declines the offers, S ends a lot, and Enter moves on from every other screen. None of them
-// leaves the last screen, so there can be more than a week needs.
-const to_the_last_screen: Text = "xs\r".repeat(120)
-
-fn Player.sit_out_the_week(edit self) { @press(to_the_last_screen) }
 
 test "forfeits that no takings cover stay owed, and count against the profit to the end" {
   var player = at_the_offers(21)
