@@ -1,6 +1,7 @@
 import ./bidder { play_week }
 import ./calendar { Day }
 import ./fish { Crate }
+import ./player { Key, Player, at_the_offers, in_the_hall }
 import ./screen { draw_page }
 import ./tactics { Step, decide }
 import ./week { Seed, Week }
@@ -196,4 +197,183 @@ test "each rival's box has its own steps, with the main one picked out" (
     picked_out = page.runs().flat_map(row => row.filter(part => part.style == look.notice))
     expect picked_out.map(part => part.text.words().list().join(" ")).sorted() == main_rows.sorted()
   }
+}
+
+// The rest of these tests reach the recap by playing the game.
+
+// Wins the second lot and sits out the rest.
+fn Player.reach_recap(edit self) {
+  @press("s\r\r")
+  @press(" ")
+  while @app.game.scene is not :recap(_) { @press("s\r") }
+}
+
+fn in_the_shop_with_cod() -> Player {
+  var player = in_the_hall(21)
+  player.press("\r")
+  player.press(" ")
+  player.sit_out_the_rest()
+  player.press("\r\r")
+  player
+}
+
+fn Player.selects_first_sale(self) -> Bool { @shows("The morning's sales") and @shows("▶  1 ") }
+
+// Whether the list of sales is showing, or would be after one of the keys that the footer offers.
+fn Player.can_reach_the_sales(self) -> Bool {
+  footer = @screen.lines().last() else panic("{@screen}")
+  offered = footer.split_text("  ").filter_map(help => "{try help.words().first()}")
+  @shows("The morning's sales") or offered.any(key => {
+    var other = @twin()
+    other.press(if key == "Enter" { "\r" } else { key })
+    other.shows("The morning's sales")
+  })
+}
+
+// Adds up the amounts at the ends of the lines in each box, and pairs that with the box's title.
+fn totals_by_box(screen: Str) -> List<(Text, Int)> {
+  var boxes = List<(Text, Int)>()
+  for side in 0..2 {
+    for row in screen.lines()[2..] {
+      if row.starts_with("╭") {
+        boxes.push((row.split_text("╮╭").list()[side].replace("─", "").replace("╮", "").trim(), 0))
+      } else if row.starts_with("│") {
+        cell = row.split_text("││").list()[side].replace("│", "")
+        amount = cell.words().last() else continue
+        boxes[boxes.size - 1].1 += amount.replace("£", "").to_int() else panic("{row}")
+      }
+    }
+  }
+
+  boxes
+}
+
+test "the recap lists every sale" {
+  var player = in_the_hall(3)
+  player.reach_recap()
+  auction = player.app.game.week.auction
+  for lot in auction.lots() {
+    expect player.shows("{look.buyer_name(auction.buyer(lot)).text} paid £{lot.price}")
+  }
+
+  expect player.shows("You paid £81, and ") and not player.shows("…")
+  player.press("\x1b[A")
+  expect player.shows("▶ 10")
+}
+
+test "the sums in the recap add up to what each rival really bid" {
+  var player = in_the_hall(each(3..6))
+  player.reach_recap()
+  player.press("w")
+  for lot in player.app.game.week.auction.lots() {
+    boxes = totals_by_box(player.screen)
+    expect boxes.size == 4 and not player.shows("…")
+    for (title, total) in boxes {
+      expect title.ends_with("£{total}")
+      if title.contains("bought it") { expect total == lot.price }
+      expect total <= lot.price or lot.price == lot.opening
+    }
+
+    player.press("\x1b[B")
+  }
+}
+
+test "Left and Right go around the recap's lots, in the list and in the sums" {
+  var player = at_the_offers(21)
+  player.press("x")
+  player.sit_out_the_rest()
+  player.press("\r\x1b[D")
+  expect player.shows("▶ 10 ")
+  player.press("\x1b[C")
+  expect player.selects_first_sale()
+
+  lots = player.app.game.week.auction.lots()
+  for (keys, number) in [("\x1b[Cw", 2), ("\x1b[C", 3)] {
+    player.press(keys)
+    expect player.shows("Lot  {number} Crab")
+    expect totals_by_box(player.screen).map(box => box.1).sorted()
+      == lots[number - 1].plans.map(plan => Int(plan.limit)).sorted()
+  }
+
+  player.press("\r")
+  expect player.shows("The morning's sales") and player.shows("▶  3 ")
+}
+
+test "R goes back from the shop's page to a recap that was skipped" {
+  var player = in_the_hall(21)
+  player.sit_out_the_rest()
+  player.wait(1m)
+  expect player.shows("Lot 10 of 10") and player.shows("SOLD to Morag, £39")
+  player.press("\r")
+  recap = player.screen
+  player.press("\r")
+  expect player.shows("Monday in your shop")
+
+  player.press(each("r", "R"))
+  expect player.selects_first_sale() and player.screen == recap
+  expect player.screen.lines().any(row => row.contains("▶") and row.contains("Inês paid £27"))
+}
+
+test "the recap works as before after R, and R always starts at its first lot" {
+  var player = in_the_hall(21)
+  player.sit_out_the_rest()
+  player.press("\r\rr")
+  player.press("\x1b[B")
+  expect player.shows("▶  2 ")
+  player.press("w")
+  expect player.shows("Lot  2 Crab") and player.shows("Usual margin")
+  player.press("w\r")
+  expect player.shows("Monday in your shop") and player.shows("R back to the recap")
+  player.press("r")
+  expect player.selects_first_sale()
+}
+
+test "no keys lose the recap before bed, or change the week" (
+  seed: Seed,
+  day: Day,
+  keys: List<Key>,
+) {
+  var player = in_the_hall(seed)
+  while player.app.game.week.day() != day or player.app.game.week.takings is none {
+    player.app.handle(:decline, 0s)
+    player.app.handle(:pass, 0s)
+    player.app.handle(:proceed, 0s)
+  }
+
+  player.draw()
+  week = player.app.game.week
+  for key in keys.first_items(30) {
+    if key == :enter and player.shows("to bed") { continue }
+    player.press(key.bytes)
+    expect player.app.game.week == week
+    expect player.shows("PAUSED") or player.can_reach_the_sales()
+  }
+}
+
+test "going back to the recap changes neither the day's accounts nor the rest of the week" {
+  var player = in_the_shop_with_cod(), direct = in_the_shop_with_cod()
+  expect player.screen.lines()
+    .any(row => row.contains("Counter      5 kg") and row.contains("+£20"))
+  expect player.shows("2 kg tired cod") and player.number_after("Your purse is now £") == 91 - 7
+  for _ in 0..3 {
+    player.press("r")
+    expect player.selects_first_sale()
+    player.press("\r")
+    expect player.screen == direct.screen
+  }
+
+  while direct.app.game.scene != :week_over {
+    player.press("1234\rs")
+    direct.press("1234\rs")
+    expect player.screen == direct.screen and player.app.game == direct.app.game
+  }
+}
+
+test "R does nothing while paused" {
+  var player = in_the_shop_with_cod()
+  player.press("p")
+  player.press("r")
+  expect player.shows("Monday in your shop") and player.shows("PAUSED")
+  player.press("p")
+  expect player.shows("Monday in your shop")
 }
