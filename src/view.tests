@@ -1,41 +1,61 @@
-// These play the game through its real view, on a Session in place of a terminal.
+// What holds across the screens. Each screen's own tests are beside the module that draws it.
 import ./calendar { Day }
 import ./game { Scene }
 import ./player { Boldness, Player, at_the_offers, at_the_welcome, in_the_hall, to_the_last_screen }
 import ./week { Seed }
 
-test "the clock waits while the game is paused or the window is too small" {
-  var player = in_the_hall(3)
-  player.press("\r")
-  if each(true, false) {
-    player.press("p")
-  } else {
-    player.session.resize(each((79, 24), (80, 23)))
+// Each scene in turn, with the keys that lead to it from the one before. `choice` is the keys for
+// the page of offers. The recap is on its second lot, so that a jump back to the first would show.
+fn tour(choice: Str) -> List<(Scene, Text)> {
+  [
+    (:welcome, ""),
+    (:briefing, "\r"),
+    (:offers, "\r"),
+    (:showing, choice),
+    (:bidding, "\r"),
+    (:sold, "s"),
+    (:recap(1), "\rs".repeat(9) + "\r\x1b[B"),
+    (:reasons(1), "w"),
+    (:takings, "w\r"),
+    (:week_over, to_the_last_screen),
+  ]
+}
+
+// Runs the check in each of those scenes, once with an offer taken and once without.
+fn in_every_scene(except: [Scene], check: fn(Player)) {
+  var player = at_the_welcome(21)
+  for (scene, keys) in tour(each("x", "1\r")) {
+    player.press(keys)
+    expect player.app.game.scene == scene
+    if not except.has(scene) { check(player) }
   }
 
-  player.draw()
-  player.advance(1m)
-  player.press(" ")
-  lot = player.app.game.week.auction.lot
-  expect lot.is_open() and lot.price == lot.opening
-  expect player.shows("PAUSED") or player.shows("needs 80 columns")
+  expect player.shows("The week is over")
 }
 
-test "it takes a second Q to quit" {
-  var player = in_the_hall(3)
-  player.press("q")
-  expect player.shows("PAUSED") and not player.session.has_quit()
-  player.press("Q")
-  expect player.session.has_quit()
+fn expect_ignored(player: Player, key: Str) {
+  var twin = player.twin()
+  twin.press(key)
+  expect twin.app.game == player.app.game and twin.screen == player.screen
 }
 
-test "one Q quits from the welcome screen and the last screen, paused or not, at any size" {
-  var player = at_the_welcome(3)
-  if each(true, false) { player.sit_out_the_week() }
-  player.press(each("", "p"))
-  player.session.resize(each((80, 24), (40, 10)))
-  player.press("q")
-  expect player.session.has_quit()
+fn Player.is_warned(self) -> Bool { @shows("Q again to quit, and lose this week") }
+
+type Move = q | alt_q | p | enter | resize
+
+type Columns = Int where 80 <= it <= 100
+type Rows = Int where 24 <= it <= 36
+
+// The frame, and that every screen fits in it.
+
+test "each lot takes five minutes by the header, and only the last has nothing to come" {
+  var player = at_the_offers(21)
+  player.press("x")
+  for minutes in ["00", "05", "10", "15", "20", "25", "30", "35", "40", "45"] {
+    expect player.shows("Monday 5:{minutes} am")
+    expect player.shows("That's the last.") == (minutes == "45")
+    player.press("s\r")
+  }
 }
 
 test "a whole week fits the screen, and ends with the standings" {
@@ -98,43 +118,51 @@ test "nothing is cut off on the smallest screen, in any week" (seed: Seed, perce
   expect player.shows("ahead of them all") == (player.shows("1. You") and week.shop.profit() > 0)
 }
 
-// Each scene in turn, with the keys that lead to it from the one before. `choice` is the keys for
-// the page of offers. The recap is on its second lot, so that a jump back to the first would show.
-fn tour(choice: Str) -> List<(Scene, Text)> {
-  [
-    (:welcome, ""),
-    (:briefing, "\r"),
-    (:offers, "\r"),
-    (:showing, choice),
-    (:bidding, "\r"),
-    (:sold, "s"),
-    (:recap(1), "\rs".repeat(9) + "\r\x1b[B"),
-    (:reasons(1), "w"),
-    (:takings, "w\r"),
-    (:week_over, to_the_last_screen),
-  ]
-}
-
-// Runs the check in each of those scenes, once with an offer taken and once without.
-fn in_every_scene(except: [Scene], check: fn(Player)) {
-  var player = at_the_welcome(21)
-  for (scene, keys) in tour(each("x", "1\r")) {
-    player.press(keys)
-    expect player.app.game.scene == scene
-    if not except.has(scene) { check(player) }
+test "nothing is cut off for a player who hoards, at any size that shows the hall" (
+  seed: Seed,
+  percent: Boldness,
+  size: (Columns, Rows),
+) {
+  set_time_limit(120s)
+  var player = at_the_offers(seed, (size.0, size.1))
+  for day in Day.all {
+    next: Scene = if day == :sunday { :week_over } else { :briefing }
+    for scene in [Scene.offers, :bidding, :sold, :recap(0), :takings, next] {
+      player.play_until(scene, :by_market(percent))
+      expect not player.shows("…")
+    }
   }
-
-  expect player.shows("The week is over")
 }
 
-fn expect_ignored(player: Player, key: Str) {
-  var twin = player.twin()
-  twin.press(key)
-  expect twin.app.game == player.app.game and twin.screen == player.screen
-}
+// Keys that belong to one screen.
 
 test "R does nothing on any other screen" {
   in_every_scene(except: [:takings], player => expect_ignored(player, "r"))
+}
+
+test "the digits and X do nothing on any other screen" {
+  in_every_scene(except: [:offers], player => {
+    for key in ["1", "2", "3", "4", "x", "X"] { expect_ignored(player, key) }
+  })
+}
+
+// Pausing and quitting.
+
+test "the clock waits while the game is paused or the window is too small" {
+  var player = in_the_hall(3)
+  player.press("\r")
+  if each(true, false) {
+    player.press("p")
+  } else {
+    player.session.resize(each((79, 24), (80, 23)))
+  }
+
+  player.draw()
+  player.advance(1m)
+  player.press(" ")
+  lot = player.app.game.week.auction.lot
+  expect lot.is_open() and lot.price == lot.opening
+  expect player.shows("PAUSED") or player.shows("needs 80 columns")
 }
 
 test "a paused clock says so, and doesn't offer the crate" {
@@ -148,13 +176,22 @@ test "a paused clock says so, and doesn't offer the crate" {
   expect player.shows("SPACE buys at £50") and not player.shows("Paused at")
 }
 
-test "the digits and X do nothing on any other screen" {
-  in_every_scene(except: [:offers], player => {
-    for key in ["1", "2", "3", "4", "x", "X"] { expect_ignored(player, key) }
-  })
+test "it takes a second Q to quit" {
+  var player = in_the_hall(3)
+  player.press("q")
+  expect player.shows("PAUSED") and not player.session.has_quit()
+  player.press("Q")
+  expect player.session.has_quit()
 }
 
-fn Player.is_warned(self) -> Bool { @shows("Q again to quit, and lose this week") }
+test "one Q quits from the welcome screen and the last screen, paused or not, at any size" {
+  var player = at_the_welcome(3)
+  if each(true, false) { player.sit_out_the_week() }
+  player.press(each("", "p"))
+  player.session.resize(each((80, 24), (40, 10)))
+  player.press("q")
+  expect player.session.has_quit()
+}
 
 test "the first Q of a pause only warns, even after P or Esc, and the second quits" {
   var player = in_the_hall(3)
@@ -184,8 +221,6 @@ test "Q warns in a window that's too small too, and the game is still paused onc
     expect player.shows("SPACE buys at £50") and not player.is_warned()
   }
 }
-
-type Move = q | alt_q | p | enter | resize
 
 // Drawn moves seldom get as far as a second Q, so this tries every run of four.
 test "just the second Q of a pause quits, and the warning shows from the first" {
@@ -231,33 +266,4 @@ test "no keystroke but Ctrl-C loses a week, in any scene, paused or not, at any 
       }
     }
   })
-}
-
-type Columns = Int where 80 <= it <= 100
-type Rows = Int where 24 <= it <= 36
-
-test "nothing is cut off for a player who hoards, at any size that shows the hall" (
-  seed: Seed,
-  percent: Boldness,
-  size: (Columns, Rows),
-) {
-  set_time_limit(120s)
-  var player = at_the_offers(seed, (size.0, size.1))
-  for day in Day.all {
-    next: Scene = if day == :sunday { :week_over } else { :briefing }
-    for scene in [Scene.offers, :bidding, :sold, :recap(0), :takings, next] {
-      player.play_until(scene, :by_market(percent))
-      expect not player.shows("…")
-    }
-  }
-}
-
-test "each lot takes five minutes by the header, and only the last has nothing to come" {
-  var player = at_the_offers(21)
-  player.press("x")
-  for minutes in ["00", "05", "10", "15", "20", "25", "30", "35", "40", "45"] {
-    expect player.shows("Monday 5:{minutes} am")
-    expect player.shows("That's the last.") == (minutes == "45")
-    player.press("s\r")
-  }
 }
