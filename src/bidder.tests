@@ -1,6 +1,6 @@
 // Stand-ins for the player, and the loops that play a Week for them without a screen.
 import ./fish { percent_of }
-import ./restaurants { Restaurant }
+import ./restaurants { regulars }
 import ./week { Week }
 
 pub type Bidder =
@@ -26,7 +26,7 @@ pub fn Bidder.limit(self, week: Week) -> Int {
 
 // Takes as many offers as it can, from the first restaurant on.
 pub fn take_offers(edit week: Week) {
-  for who in Restaurant.all { _ = week.toggle_mark(who) }
+  for who in regulars { _ = week.toggle_mark(who) }
   week.take_marked_offers()
 }
 

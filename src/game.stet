@@ -1,5 +1,5 @@
 // Which scene of the week the player is in, and what each input does there. It also sets the pace.
-import ./restaurants { Restaurant }
+import ./restaurants { Regular }
 import ./week { Seed, Week }
 
 const showing_time = 3s
@@ -26,7 +26,7 @@ pub type Scene =
 pub type Input =
   | beat
   | proceed
-  | mark(Restaurant)
+  | mark(Regular)
   | decline
   | pass
   | pause
@@ -46,7 +46,7 @@ pub type Game {
   // Whether the player has tried to bid more than their purse for this lot.
   pub readonly was_refused: Bool = false,
   // The restaurant whose offer the player has just tried to mark, with no room for it.
-  pub readonly refused_mark: Restaurant? = none,
+  pub readonly refused_mark: Regular? = none,
 }
   // A warning never outlasts its pause.
   claim if @is_warned { @is_paused }
@@ -183,7 +183,7 @@ pub fn Game.handle(edit self, input: Input) {
     @week.offers.size == before.offers.size and every at, offer in before.offers {
       @week.offers[at] == offer
         or (input is :mark(who)
-          and who.placed(offer.order)
+          and offer.order.restaurant == who
           and @week.offers[at].order == offer.order)
     }
   }

@@ -71,7 +71,7 @@ fn clock_panel(game: Game) {
   lot = week.auction.lot
   ui.panel("The clock", width: :weighted(27), border_style: look.frame, () => {
     ui.canvas((edit frame) => pixels.draw_number(edit frame, lot.price, price_color(game)))
-    warning = week.last_chance().map(order => "Last chance: {order.restaurant}")
+    warning = week.last_chance().map(order => "Last chance: {order.restaurant.title}")
     ui.label(warning else "", style: look.bad, align: :center)
     ui.canvas(height: :fixed(1), (edit frame) => draw_gauge(edit frame, game))
     match lot.outcome {
@@ -216,7 +216,7 @@ fn order_row(shop: Shop, order: Order, today: Day) {
   held_kg = order.kg - shop.shortfall(order)
   style = if held_kg == order.kg { look.good } else { look.strong }
   line([
-    run(order.restaurant.pad_end(13)),
+    run(order.restaurant.title.pad_end(13)),
     run("{order.species.title.pad_end(8)} {"{held_kg}/{order.kg}kg".pad_start(7)} ", style),
     look.pips(order.freshness),
     run("£{order.pounds_per_kg}/kg".pad_start(7) + " +£{order.bonus}".pad_end(7)),

@@ -38,7 +38,7 @@ test "the hall shows the crate, the lots to come, the rivals and the purse" {
   expect player.number_after("Market value £") == crate.market_value()
   expect week.auction.to_come.all(later => player.shows(look.crate_columns(later)))
   expect week.auction.rivals.all(rival => player.shows(rival.who.title))
-  expect week.shop.orders.all(order => player.shows(order.restaurant))
+  expect week.shop.orders.all(order => player.shows(order.restaurant.title))
 }
 
 test "the hall shows what each crate is worth to the player's shop" {

@@ -2,21 +2,11 @@
 import random { Rng }
 import ./calendar { Day }
 import ./fish { Crate, Freshness, Species, percent_of }
+import ./restaurants { Restaurant }
 import ./shop { Order, Shop }
 
 const new_orders_a_day = 2
 pub const max_open_orders = 3
-
-const restaurants: List<Text> = [
-  "The Anchor",
-  "Chez Odile",
-  "Salt & Rye",
-  "Grand Hotel",
-  "Nonna Pia",
-  "The Net Loft",
-  "Kelp Kitchen",
-  "Harbor Grill",
-]
 
 pub table Weather | title: Str       | lots: Size | report: Str {
   calm            | "Flat calm"      | 10         | "The whole fleet is in, and there's a bit of everything."
@@ -63,7 +53,7 @@ pub fn place_orders(edit rng: Rng, edit shop: Shop, day: Day, crates: [Crate]) {
   claim shop.holds_same_as(old shop)
 
   for _ in 0..min(new_orders_a_day, max_open_orders - shop.orders.size) {
-    callers = restaurants.filter(name => shop.orders.all(order => order.restaurant != name))
+    callers = Restaurant.all.filter(who => shop.orders.all(order => order.restaurant != who))
     shop.take_order(draw_order(edit rng, day, crates, shop.orders, callers))
   }
 }
@@ -75,7 +65,7 @@ pub fn draw_order(
   day: Day,
   crates: [Crate],
   others: [Order],
-  callers: [Text],
+  callers: [Restaurant],
 ) -> Order {
   claim every other in others { other.species != result.species }
   claim callers.has(result.restaurant)

@@ -2,9 +2,9 @@
 import extra/term_ui as ui
 import extra/tui { Color, Run, Style }
 import ./calendar { Day }
+import ./dealings { Hearts, max_hearts }
 import ./fish { Crate, Freshness }
 import ./persona { Persona }
-import ./restaurants { Hearts, max_hearts }
 import ./room { Buyer }
 
 pub const plain = Style {}

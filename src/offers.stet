@@ -4,7 +4,7 @@ import extra/tui { Run }
 import ./game { Game }
 import ./harbor { max_open_orders }
 import ./look { line, run }
-import ./restaurants { Restaurant }
+import ./restaurants { Regular, digit_of, regulars }
 import ./shop { Order }
 import ./week { Week }
 
@@ -28,15 +28,15 @@ pub fn show(game: Game) {
 fn restaurants_panel(week: Week) {
   title = "{week.day().title}'s offers · Your purse £{week.shop.purse}"
   ui.panel(title, width: :fill, padding: (1, 0), border_style: look.frame, () => {
-    for who in Restaurant.all {
+    for who in regulars {
       if Int(who) > 0 { ui.label("") }
       ui.column(height: :fixed(3), () => restaurant_rows(week, who))
     }
   })
 }
 
-fn restaurant_rows(week: Week, who: Restaurant) {
-  if week.offers.first_where(offer => who.placed(offer.order)) is some(offer) {
+fn restaurant_rows(week: Week, who: Regular) {
+  if week.offers.first_where(offer => offer.order.restaurant == who) is some(offer) {
     (box, state) = if offer.is_marked {
       ("[✓]", run("Marked", look.good))
     } else {
@@ -46,7 +46,7 @@ fn restaurant_rows(week: Week, who: Restaurant) {
     warning = if week.is_hopeless(offer.order) { "  Can't be filled" } else { "" }
     line(heading(week, who, box) + [state, run(warning, look.bad)])
     terms_rows(week, offer.order)
-  } else if week.shop.orders.first_where(order => who.placed(order)) is some(order) {
+  } else if week.shop.orders.first_where(order => order.restaurant == who) is some(order) {
     line(heading(week, who) + [run("Open order", look.good)])
     terms_rows(week, order)
   } else {
@@ -54,10 +54,10 @@ fn restaurant_rows(week: Week, who: Restaurant) {
   }
 }
 
-fn heading(week: Week, who: Restaurant, box: Str = "   ") -> List<Run> {
+fn heading(week: Week, who: Regular, box: Str = "   ") -> List<Run> {
   [
     run("{box} ", look.good),
-    run("{who.key} {who.title.pad_end(13)}", look.strong),
+    run("{digit_of(who)} {who.title.pad_end(13)}", look.strong),
     look.hearts(week.hearts(who)),
     run("  "),
   ]

@@ -7,8 +7,8 @@ fn Player.marks(self) -> List<Int> { [1, 2, 3, 4].filter(number => @shows("[✓]
 
 // The numbers of the restaurants whose rows have the warning.
 fn Player.hopeless_offers(self) -> List<Int> {
-  Restaurant.all
-    .filter(who => @rows_from("{who.key} {who.title}").contains("Can't be filled"))
+  regulars
+    .filter(who => @rows_from("{digit_of(who)} {who.title}").contains("Can't be filled"))
     .map(who => Int(who) + 1)
 }
 
@@ -154,7 +154,7 @@ test "a player who sits out the week changes neither the rivals nor their purse 
   }
 
   expect player.number_after("leave with £") == 121
-  expect Restaurant.all.all(who => player.shows("{who.title.pad_end(13)}{hearts}"))
+  expect regulars.all(who => player.shows("{who.title.pad_end(13)}{hearts}"))
   expect departures == if keys == "x" { 0 } else { 4 }
 }
 
@@ -180,7 +180,7 @@ test "fish on ice counts toward an offer only if it's fresh enough" {
           kg = held
             .filter(crate => crate.freshness.days >= order.freshness.days)
             .sum(crate => crate.kg)
-          expect player.rows_from(order.restaurant).contains("Suitable: {kg} kg on ice, lot")
+          expect player.rows_from(order.restaurant.title).contains("Suitable: {kg} kg on ice, lot")
           suitable_kg += kg
           too_old_kg += held.sum(crate => crate.kg) - kg
         }
@@ -228,8 +228,8 @@ test "just the offers that are sure to be missed have a warning, in any week" (
     week = player.app.game.week
     doomed = week.offers.filter(offer => is_sure_to_be_missed(week, offer.order))
     expect player.hopeless_offers()
-      == Restaurant.all
-        .filter(who => doomed.any(offer => who.placed(offer.order)))
+      == regulars
+        .filter(who => doomed.any(offer => offer.order.restaurant == who))
         .map(who => Int(who) + 1)
     player.play_until(:takings, :by_market(percent))
   }

@@ -2,13 +2,14 @@
 import extra/term_ui as ui
 import extra/tui { Run }
 import ./calendar { Day }
+import ./dealings { Hearts }
 import ./faces
 import ./fish { Crate, Freshness, Species }
 import ./hall
 import ./look { line, run }
 import ./persona { Persona }
 import ./quay
-import ./restaurants { Hearts, Restaurant }
+import ./restaurants { Regular, regulars }
 import ./shop { Delivery, Takings, total_kg }
 import ./week { Week }
 
@@ -85,7 +86,7 @@ pub fn takings(week: Week) {
       })
 
       ui.panel("Hearts", height: :fill, padding: (2, 1), border_style: look.frame, () => {
-        for who in Restaurant.all {
+        for who in regulars {
           hearts_row(week, who)
           line([change_of_heart(week.hearts_at_dawn(who), week.hearts(who))])
         }
@@ -94,7 +95,7 @@ pub fn takings(week: Week) {
   })
 }
 
-fn hearts_row(week: Week, who: Restaurant) {
+fn hearts_row(week: Week, who: Regular) {
   line([run(who.title.pad_end(13)), look.hearts(week.hearts(who))])
 }
 
@@ -139,7 +140,10 @@ fn delivery_runs(week: Week, delivery: Delivery) -> List<Run> {
     run("open", look.notice)
   }
 
-  [run("{order.restaurant.pad_end(13)}{delivery.kg}/{order.kg} kg {order.species.name}, "), status]
+  [
+    run("{order.restaurant.title.pad_end(13)}{delivery.kg}/{order.kg} kg {order.species.name}, "),
+    status,
+  ]
 }
 
 pub fn result(week: Week) {
@@ -154,7 +158,7 @@ pub fn result(week: Week) {
       ui.spacer()
       ui.column(width: :fixed(22), () => standings(week))
       ui.column(width: :fixed(28), padding: (5, 0), () => {
-        for who in Restaurant.all { hearts_row(week, who) }
+        for who in regulars { hearts_row(week, who) }
       })
 
       ui.spacer()

@@ -32,11 +32,11 @@ fn expect_lists(list: Str, crates: [Crate]) {
 
 // The longest accounts that a day can have: three orders, and a forfeit that's too large to cover.
 fn busy_day(day: Day, stock: [Crate]) -> Week {
-  cod = small_order("Chez Odile", :cod, 9999, day)
+  cod = small_order(:chez_odile, :cod, 9999, day)
   orders = [
-    small_order("Grand Hotel", :turbot, 5, day),
+    small_order(:grand_hotel, :turbot, 5, day),
     Order { ..cod, kg: 9999, freshness: :prime, pounds_per_kg: 1 },
-    small_order("The Net Loft", :mackerel, 5, day),
+    small_order(:net_loft, :mackerel, 5, day),
   ]
   after_trade(day, orders, stock)
 }
@@ -380,7 +380,7 @@ test "the last screen's verdict turns on a single pound, as the clock said it wo
 }
 
 test "the last screen counts Sunday's forfeit" {
-  week = after_trade(:sunday, [small_order("Salt & Rye", :crab, 5, :sunday)], [fresh(:crab, 3)])
+  week = after_trade(:sunday, [small_order(:salt_and_rye, :crab, 5, :sunday)], [fresh(:crab, 3)])
   screen = draw_page(:last(week)).text()
   expect screen.contains("leave with £322.")
   place = week.auction.rivals.count(rival => rival.shop.profit() > 22) + 1
@@ -388,7 +388,7 @@ test "the last screen counts Sunday's forfeit" {
 }
 
 test "the last screen counts a forfeit that Sunday's takings can't cover" {
-  week = after_trade(:sunday, [small_order("Salt & Rye", :crab, 5, :sunday)], [])
+  week = after_trade(:sunday, [small_order(:salt_and_rye, :crab, 5, :sunday)], [])
   screen = draw_page(:last(week)).text()
   expect screen.contains("leave with £300.") and screen.contains("Still owed £5 ")
   expect screen.contains("You finish behind") and screen.contains("You             -£5")

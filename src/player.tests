@@ -3,7 +3,7 @@ import extra/term_ui as ui
 import ./app { App }
 import ./bidder { Bidder }
 import ./game { Scene }
-import ./restaurants { Restaurant }
+import ./restaurants { regulars }
 import ./view
 import ./week { Seed }
 
@@ -141,7 +141,7 @@ pub fn Player.play_until(edit self, scene: Scene, bidder: Bidder) {
     if @app.game.scene == :bidding {
       @bid_from(bidder.limit(@app.game.week))
     } else {
-      for who in Restaurant.all { @app.handle(:mark(who), @now) }
+      for who in regulars { @app.handle(:mark(who), @now) }
       @app.handle(:proceed, @now)
     }
   }

@@ -8,7 +8,7 @@ const crab = Crate { species: :crab, kg: 8, freshness: :prime }
 fn morag() -> Rival {
   var shop = Shop.new(300)
   shop.take_order(Order {
-    restaurant: "Grand Hotel",
+    restaurant: :grand_hotel,
     species: :cod,
     kg: 14,
     freshness: :bright,

@@ -2,11 +2,12 @@
 // run one by the same rules, except that only the player pays forfeits.
 import ./calendar { Day }
 import ./fish { Crate, Freshness, Kilos, Pounds, Species, next_morning }
+import ./restaurants { Restaurant }
 
 // A restaurant pays for each kilo as it's delivered, and adds the bonus with the last one. `kg` is
 // what it still wants, and `freshness` is the worst that it accepts.
 pub data Order {
-  restaurant: Text,
+  restaurant: Restaurant,
   species: Species,
   kg: Kilos,
   freshness: Freshness,

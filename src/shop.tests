@@ -1,15 +1,7 @@
 fn cod(kg: Kilos, freshness: Freshness) -> Crate { Crate { species: :cod, kg, freshness } }
 
 fn cod_order(kg: Kilos, freshness: Freshness, due: Day) -> Order {
-  Order {
-    restaurant: "The Anchor",
-    species: :cod,
-    kg,
-    freshness,
-    pounds_per_kg: 10,
-    bonus: 15,
-    due,
-  }
+  Order { restaurant: :anchor, species: :cod, kg, freshness, pounds_per_kg: 10, bonus: 15, due }
 }
 
 fn shop_with(stock: [Crate], orders: [Order]) -> Shop {

@@ -9,7 +9,7 @@ import ./offers
 import ./pages
 import ./quay
 import ./recap
-import ./restaurants { Restaurant }
+import ./restaurants { digit_of, regulars }
 import ./week { Week }
 
 const min_columns = 80
@@ -33,7 +33,7 @@ pub fn show(edit app: App) {
 
   // Only its own digit marks an offer.
   claim before App.handle(_, input, _) {
-    if input is :mark(who) { last ui.is_pressed(:char(who.key)) returned true }
+    if input is :mark(who) { last ui.is_pressed(:char(digit_of(who))) returned true }
   }
 
   // The game only quits when nothing would be lost, or after a warning that Q asked for.
@@ -69,8 +69,8 @@ fn read_keys(edit app: App) {
   now = ui.elapsed()
   if ui.is_pressed(:char(' ')) { app.bid(now) }
   if ui.is_pressed(:enter) { app.handle(:proceed, now) }
-  for who in Restaurant.all {
-    if ui.is_pressed(:char(who.key)) { app.handle(:mark(who), now) }
+  for who in regulars {
+    if ui.is_pressed(:char(digit_of(who))) { app.handle(:mark(who), now) }
   }
 
   if is_letter('x') { app.handle(:decline, now) }

@@ -1,11 +1,13 @@
 // A week of mornings, which joins the player's shop to each day's auction.
+import arrays
 import random { Rng }
 import ./auction { Auction }
 import ./calendar { Day }
+import ./dealings { Goodwill, Hearts, Offer, fit_together }
 import ./fish { Crate, Pounds }
 import ./harbor { Weather }
 import ./persona { Persona }
-import ./restaurants { Goodwill, Hearts, Offer, Restaurant, fit_together }
+import ./restaurants { Regular, regular_count, regulars }
 import ./rival { Rival }
 import ./room { Buyer, Room }
 import ./shop { Order, Shop, Takings, after_trading, suitable_kg, total_kg }
@@ -61,7 +63,7 @@ pub fn Week.new(seed: Seed) -> Week {
   claim if first_dawn(seed, Shop.new(0)) returns penniless { result.looks_like(penniless) }
 
   // Nothing is owed or held against the player yet.
-  claim result.shop.orders.is_empty() and every who: Restaurant { result.hearts(who) == 3 }
+  claim result.shop.orders.is_empty() and every who: Regular { result.hearts(who) == 3 }
   claim result.shop.debt == 0
 
   var rng = dice(seed, :monday, :opening_purse)
@@ -71,7 +73,7 @@ pub fn Week.new(seed: Seed) -> Week {
 fn first_dawn(seed: Seed, take shop: Shop) -> Week {
   proved require shop.orders.is_empty()
 
-  goodwill: Goodwill = [restaurants.opening_hearts; 4]
+  goodwill: Goodwill = [dealings.opening_hearts; regular_count]
   dawn(seed, :monday, shop, goodwill, Persona.all.map(who => Rival.new(who)), Room.new())
 }
 
@@ -89,7 +91,7 @@ fn dawn(
   landing = harbor.land(edit rng, day)
 
   rng = dice(seed, day, :player)
-  offers = restaurants.make_offers(edit rng, day, landing.crates, shop.orders, goodwill)
+  offers = dealings.make_offers(edit rng, day, landing.crates, shop.orders, goodwill)
 
   auction = open_auction(seed, day, landing.crates, rivals, room)
   Week { seed, weather: landing.weather, shop, goodwill, offers, auction }
@@ -114,28 +116,28 @@ pub fn Week.next_seed(self) -> Seed {
   if @seed == max_seed { 0 } else { @seed + 1 }
 }
 
-pub fn Week.hearts_at_dawn(self, who: Restaurant) -> Hearts { @goodwill[Int(who)] }
+pub fn Week.hearts_at_dawn(self, who: Regular) -> Hearts { @goodwill[Int(who)] }
 
 // These follow from the day's trade, so nothing can count an order twice.
-pub fn Week.hearts(self, who: Restaurant) -> Hearts {
+pub fn Week.hearts(self, who: Regular) -> Hearts {
   hearts = @hearts_at_dawn(who)
   takings = @takings else return hearts
-  delivery = takings.deliveries.first_where(sent => who.placed(sent.order)) else return hearts
-  restaurants.hearts_after(hearts, delivery, @day())
+  delivery = takings.deliveries.first_where(sent => sent.order.restaurant == who) else return hearts
+  dealings.hearts_after(hearts, delivery, @day())
 }
 
 pub spec fn Week.has_same_hearts_as(self, other: Week) -> Bool {
-  every who: Restaurant { @hearts(who) == other.hearts(who) }
+  every who: Regular { @hearts(who) == other.hearts(who) }
 }
 
 // Each restaurant has judged its order, if it had one, by the fish that was on ice before the
 // trade.
 pub spec fn Week.has_hearts_earned_by(self, before: Week) -> Bool {
-  every who: Restaurant {
+  every who: Regular {
     hearts = before.hearts(who)
-    (before.shop.orders.any(order => who.placed(order)) or @hearts(who) == hearts)
+    (before.shop.orders.any(order => order.restaurant == who) or @hearts(who) == hearts)
       and every order in before.shop.orders {
-        if who.placed(order) {
+        if order.restaurant == who {
           is_filled = suitable_kg(before.shop.stock, order) >= order.kg
           is_due = order.due == before.day()
           @hearts(who)
@@ -197,8 +199,8 @@ pub fn Week.is_hopeless(self, order: Order) -> Bool {
 
 // Marks or unmarks this restaurant's offer, if it has one. Returns false if the mark is refused
 // because it would make too many orders.
-pub fn Week.toggle_mark(edit self, who: Restaurant) -> Bool {
-  at = @offers.find_where(offer => who.placed(offer.order)) else return true
+pub fn Week.toggle_mark(edit self, who: Regular) -> Bool {
+  at = @offers.find_where(offer => offer.order.restaurant == who) else return true
   has_room = @shop.orders.size + @marked_count() < harbor.max_open_orders
   if not @offers[at].is_marked and not has_room { return false }
   @offers[at].is_marked = not @offers[at].is_marked
@@ -278,13 +280,14 @@ pub fn Week.close_morning(edit self) {
   }
 
   // An order that has changed any hearts is over, so it can't change them again.
-  claim every who: Restaurant {
-    @hearts(who) == (old self).hearts(who) or every order in @shop.orders { not who.placed(order) }
+  claim every who: Regular {
+    @hearts(who) == (old self).hearts(who)
+      or every order in @shop.orders { order.restaurant != who }
   }
 
   @auction.close()
   takings = @shop.trade(@day())
-  @kept_back = @shop.pay_forfeits(restaurants.forfeits(takings, @day()), takings.pounds())
+  @kept_back = @shop.pay_forfeits(dealings.forfeits(takings, @day()), takings.pounds())
   @takings = takings
 }
 
@@ -300,12 +303,7 @@ pub fn Week.next_morning(self) -> Week? {
       and identical(tomorrow.auction.room, @auction.room)
   }
 
-  goodwill: Goodwill = [
-    @hearts(:grand_hotel),
-    @hearts(:salt_and_rye),
-    @hearts(:chez_odile),
-    @hearts(:net_loft),
-  ]
+  goodwill: Goodwill = arrays.map(regulars, who => @hearts(who))
   dawn(@seed, try @day().next(), @shop, goodwill, @auction.rivals, @auction.room)
 }
 

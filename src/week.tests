@@ -2,6 +2,7 @@ import arrays
 import ./bidder { Bidder, play_morning, play_week, take_offers }
 import ./fish { Freshness, Species, percent_of }
 import ./lot { Lot }
+import ./restaurants { Restaurant }
 import ./shop { Order }
 import ./tactics { Reason }
 
@@ -83,7 +84,7 @@ test "every shop starts the day with what it had the night before" (seed: Seed, 
 fn rich_shop() -> Shop {
   var shop = Shop.new(900_000)
   shop.take_order(Order {
-    restaurant: "The Palace",
+    restaurant: :anchor,
     species: :turbot,
     kg: 500,
     freshness: :tired,
@@ -191,7 +192,7 @@ fn with_order_for_crab(freshness: Freshness, due: Day) -> Week {
   week.drop_offers()
   week.shop = Shop.new(200)
   week.shop.take_order(Order {
-    restaurant: "Salt & Rye",
+    restaurant: :salt_and_rye,
     species: :crab,
     kg: 4,
     freshness,
@@ -207,7 +208,7 @@ fn with_order_for_crab(freshness: Freshness, due: Day) -> Week {
 fn last_chances(freshness: Freshness, due: Day, bought: Int?) -> List<Int> {
   var week = with_order_for_crab(freshness, due), numbers = List<Int>()
   for number in 1..=10 {
-    if week.last_chance()?.restaurant == "Salt & Rye" { numbers.push(number) }
+    if week.last_chance()?.restaurant == :salt_and_rye { numbers.push(number) }
     if number == bought { expect week.bid() } else { week.run_clock() }
     expect week.last_chance() is none
     if number < 10 { week.next_lot() }
@@ -290,7 +291,7 @@ fn Week.paid_by_restaurants(self) -> Int {
   takings.deliveries.sum(delivery => delivery.pounds)
 }
 
-fn Week.all_hearts(self) -> List<Int> { Restaurant.all.map(who => Int(@hearts(who))) }
+fn Week.all_hearts(self) -> List<Int> { regulars.map(who => Int(@hearts(who))) }
 
 fn Week.tomorrow(self) -> Week { @next_morning() else panic("it isn't Sunday") }
 
@@ -318,7 +319,7 @@ test "a short order costs nothing until it's due, and then two hearts, even if p
   week = week.tomorrow()
   offered = week.offers.map(offer => offer.order)
   expect offered.size == 3
-  expect offered.all(order => order.restaurant != "Salt & Rye" and order.species != :crab)
+  expect offered.all(order => order.restaurant != :salt_and_rye and order.species != :crab)
   week.sit_out_the_day()
   expect week.paid_by_restaurants() == 0 and week.all_hearts() == [3, 1, 3, 3]
 
@@ -339,11 +340,11 @@ test "an order that's finished on its second day gains one heart" {
 test "orders, hearts and forfeits agree with a plain ledger all week" (
   seed: Seed,
   percent: u8,
-  keys: [[Restaurant; 5]; 7],
+  keys: [[Regular; 5]; 7],
 ) {
   var week = Week.new(seed), hearts: List<Int> = [3, 3, 3, 3], owed = List<Order>()
   var debt = 0
-  names = ["Grand Hotel", "Salt & Rye", "Chez Odile", "The Net Loft"]
+  names: [Restaurant; 4] = [:grand_hotel, :salt_and_rye, :chez_odile, :net_loft]
   for day in Day.all {
     offered = week.offers.map(offer => offer.order)
     var marked = List<Order>()
@@ -402,7 +403,7 @@ test "orders, hearts and forfeits agree with a plain ledger all week" (
   expect owed.is_empty()
 }
 
-pub fn small_order(restaurant: Str, species: Species, bonus: Pounds, due: Day) -> Order {
+pub fn small_order(restaurant: Restaurant, species: Species, bonus: Pounds, due: Day) -> Order {
   Order { restaurant, species, kg: 4, freshness: :tired, pounds_per_kg: 9, bonus, due }
 }
 
@@ -419,7 +420,7 @@ pub fn after_trade(day: Day, orders: [Order], stock: [Crate]) -> Week {
 
 // What's kept back and the profit, with this much crab for an order of 4 kg at £9 and a £5 bonus.
 fn crab_trade(kg: Size, today: Day, due: Day) -> (Int, Int) {
-  week = after_trade(today, [small_order("Salt & Rye", :crab, 5, due)], [fresh(:crab, kg)])
+  week = after_trade(today, [small_order(:salt_and_rye, :crab, 5, due)], [fresh(:crab, kg)])
   (week.kept_back, week.shop.profit())
 }
 
@@ -436,8 +437,8 @@ test crab_trade {
 // restaurant and £7 at the counter.
 fn two_misses(bonus: Pounds, other_bonus: Pounds) -> (Int, Int) {
   orders = [
-    small_order("Salt & Rye", :crab, bonus, :monday),
-    small_order("Chez Odile", :plaice, other_bonus, :monday),
+    small_order(:salt_and_rye, :crab, bonus, :monday),
+    small_order(:chez_odile, :plaice, other_bonus, :monday),
   ]
   week = after_trade(:monday, orders, [fresh(:crab, 1), fresh(:cod, 1)])
   (week.kept_back, week.shop.profit())
@@ -452,7 +453,7 @@ test two_misses {
 }
 
 test "a debt waits for takings without interest, and is kept back together with new forfeits" {
-  var week = after_trade(:monday, [small_order("Salt & Rye", :crab, 15, :monday)], []).tomorrow()
+  var week = after_trade(:monday, [small_order(:salt_and_rye, :crab, 15, :monday)], []).tomorrow()
   week.sit_out_the_day()
   expect (week.kept_back, week.shop.debt, week.shop.purse) == (0, 15, 300)
 
@@ -462,13 +463,13 @@ test "a debt waits for takings without interest, and is kept back together with 
 
   week = week.tomorrow()
   week.drop_offers()
-  week.shop.take_order(small_order("Chez Odile", :cod, 2, :thursday))
+  week.shop.take_order(small_order(:chez_odile, :cod, 2, :thursday))
   week.trade_with_crab(1)
   expect (week.kept_back, week.shop.debt, week.shop.purse) == (5 + 2, 0, 303)
 }
 
 test "a debt neither limits a bid nor changes what a crate is worth" {
-  var week = after_trade(:monday, [small_order("Salt & Rye", :crab, 900, :monday)], []).tomorrow()
+  var week = after_trade(:monday, [small_order(:salt_and_rye, :crab, 900, :monday)], []).tomorrow()
   lot = week.auction.lot
   expect week.shop.debt > week.shop.purse
   expect week.shop.appraise(lot.crate, :tuesday) == Shop.new(300).appraise(lot.crate, :tuesday)
