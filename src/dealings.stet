@@ -73,7 +73,8 @@ pub fn make_offers(
     hearts = goodwill[Int(who)]
     if hearts == 0 or open.any(order => order.restaurant == who) { continue }
     others = open + offers.map(offer => offer.order)
-    order = harbor.draw_order(edit rng, day, crates, others, [who])
+    order = harbor.draw_order(edit rng, day, crates, others, caller: who)
+    harbor.skip_draw(edit rng)  // A seed's later offers depend on this.
     offers.push(Offer {
       order: Order { ..order, bonus: bonus(order.kg, order.pounds_per_kg, hearts) },
     })

@@ -1,4 +1,7 @@
 // What each morning brings: the weather, the catch and the restaurants' orders.
+//
+// Players pass seeds on, and a seed's week depends on every draw here, in this order. Adding,
+// removing or moving one changes all that's drawn after it.
 import random { Rng }
 import ./calendar { Day }
 import ./fish { Crate, Freshness, Species, percent_of }
@@ -53,22 +56,26 @@ pub fn place_orders(edit rng: Rng, edit shop: Shop, day: Day, crates: [Crate]) {
   claim shop.holds_same_as(old shop)
 
   for _ in 0..min(new_orders_a_day, max_open_orders - shop.orders.size) {
-    callers = Restaurant.all.filter(who => shop.orders.all(order => order.restaurant != who))
-    shop.take_order(draw_order(edit rng, day, crates, shop.orders, callers))
+    order = draw_order(edit rng, day, crates, shop.orders, caller: none)
+    shop.take_order(Order {
+      ..order,
+      bonus: vary(edit rng, order.kg * order.pounds_per_kg, 10, 25),
+    })
   }
 }
 
-// An order from one of the callers, for a species that none of the others is for. Restaurants ask
-// for what they've heard is in, so at least one of today's crates suits it.
+// An order with no bonus, for a species that none of the others is for. If no caller is given, one
+// is drawn. Restaurants ask for what they've heard is in, so at least one of today's crates suits
+// it.
 pub fn draw_order(
   edit rng: Rng,
   day: Day,
   crates: [Crate],
   others: [Order],
-  callers: [Restaurant],
+  caller: Restaurant?,
 ) -> Order {
   claim every other in others { other.species != result.species }
-  claim callers.has(result.restaurant)
+  claim if caller is some(who) { result.restaurant == who }
 
   unordered = crates.filter(crate => others.all(order => order.species != crate.species))
   sample = pick(edit rng, unordered)
@@ -76,15 +83,28 @@ pub fn draw_order(
   pounds_per_kg = 1 + vary(edit rng, sample.price_per_kg(), 115, 145)
   can_wait = rng.chance(0.5)
   Order {
-    restaurant: pick(edit rng, callers),
+    restaurant: draw_caller(edit rng, others, caller),
     species: sample.species,
     kg,
     freshness: pick(edit rng, Freshness.all[..=Int(sample.freshness)]),
     pounds_per_kg,
-    bonus: vary(edit rng, kg * pounds_per_kg, 10, 25),
+    bonus: 0,
     due: if can_wait and day.next() is some(tomorrow) { tomorrow } else { day },
   }
 }
+
+fn draw_caller(edit rng: Rng, others: [Order], caller: Restaurant?) -> Restaurant {
+  if caller is some(known) {
+    skip_draw(edit rng)
+    return known
+  }
+
+  pick(edit rng, Restaurant.all.filter(who => others.all(order => order.restaurant != who)))
+}
+
+// An offer's restaurant and bonus aren't left to chance, but each uses up the random number that a
+// rival's order would. Without that, every seed would have other offers.
+pub fn skip_draw(edit rng: Rng) { _ = rng.next() }
 
 // Returns between `low` and `high` percent of the amount.
 pub fn vary(edit rng: Rng, amount: Size, low: Size, high: Size) -> Size {
