@@ -75,10 +75,10 @@ table advice(day: Day) -> Str {
   :sunday    => "It's the last day. Whatever you don't sell is worthless."
 }
 
-pub fn takings(week: Week) {
-  day = week.takings else panic("the takings are shown after the morning has closed")
+pub fn shop_page(week: Week) {
+  takings = week.takings else panic("the takings are shown after the morning has closed")
   ui.row(height: :fill, () => {
-    page("{week.day().title} in your shop", () => accounts(week, day))
+    page("{week.day().title} in your shop", () => accounts(week, takings))
     ui.column(width: :fixed(24), () => {
       ui.panel("Profit so far", padding: (2, 1), border_style: look.frame, () => {
         standings(week)
@@ -105,17 +105,17 @@ fn change_of_heart(before: Hearts, after: Hearts) -> Run {
   run(" {before} → {after}, {news}", look.gain_style(after - before))
 }
 
-fn accounts(week: Week, day: Takings) {
-  for delivery in day.deliveries {
+fn accounts(week: Week, takings: Takings) {
+  for delivery in takings.deliveries {
     entry(delivery_runs(week, delivery), look.signed_pounds(delivery.pounds))
   }
 
-  counter = day.counter.sum(sold => sold.market_value())
-  entry([run("Counter      {total_kg(day.counter)} kg")], look.signed_pounds(counter))
+  counter = run("Counter      {total_kg(takings.counter)} kg")
+  entry([counter], look.signed_pounds(takings.counter_pounds()))
   if week.kept_back > 0 { entry([run("Forfeits", look.bad)], "-£{week.kept_back}") }
   entry([run("Paid at the auction")], "-£{week.spent()}")
   ui.separator()
-  gain = day.pounds() - week.kept_back - week.spent()
+  gain = takings.pounds() - week.kept_back - week.spent()
   ui.row(() => {
     ui.label("Your purse is now £{week.shop.purse}", style: look.strong, width: :fill)
     ui.label(look.signed_pounds(gain), style: look.gain_style(gain))
@@ -123,8 +123,8 @@ fn accounts(week: Week, day: Takings) {
 
   heading("Spoiled overnight")
   ui.text(
-    spoiled_list(day.spoiled),
-    style: if day.spoiled.is_empty() { look.plain } else { look.bad },
+    spoiled_list(takings.spoiled),
+    style: if takings.spoiled.is_empty() { look.plain } else { look.bad },
   )
   heading(if week.day().next() is none { "Left for the gulls" } else { "Kept on ice" })
   ui.text(ice_list(week.shop.stock))

@@ -18,7 +18,7 @@ pub fn draw_page(page: Page) -> Frame {
       :briefing(week) => pages.briefing(week)
       :sales(auction) => recap.show_lots(auction, 0)
       :reasons(auction, lot) => recap.show_reasons(auction, lot)
-      :shop(week) => pages.takings(week)
+      :shop(week) => pages.shop_page(week)
       :last(week) => pages.result(week)
     }
   })

@@ -56,16 +56,18 @@ pub fn Delivery.is_missed(self, today: Day) -> Bool { not @is_complete() and @or
 // One day's trade. There's a delivery for every order, even if it got nothing.
 pub data Takings { deliveries: List<Delivery>, counter: List<Crate>, spoiled: List<Crate> }
 
-// What the restaurants and the counter's customers have to pay.
-pub spec fn Takings.owed(self) -> Int {
+// What the restaurants and the counter's customers pay.
+pub spec fn Takings.exact_pounds(self) -> Int {
   @deliveries.sum(delivery => delivery.pounds) + @counter.sum(sold => sold.exact_value())
 }
 
 pub fn Takings.pounds(self) -> Int {
-  claim result == @owed()
+  claim result == @exact_pounds()
 
-  @deliveries.sum(delivery => delivery.pounds) + @counter.sum(sold => sold.market_value())
+  @deliveries.sum(delivery => delivery.pounds) + @counter_pounds()
 }
+
+pub fn Takings.counter_pounds(self) -> Int { @counter.sum(sold => sold.market_value()) }
 
 pub fn total_kg(crates: [Crate]) -> Int { crates.sum(crate => crate.kg) }
 
@@ -164,7 +166,7 @@ pub fn Shop.trade(edit self, day: Day) -> Takings {
   }
 
   // The shop is paid for all that it sold, and for nothing else.
-  claim @purse == old @purse + result.owed()
+  claim @purse == old @purse + result.exact_pounds()
   claim @purse >= old @purse and @debt == old @debt and @opening_purse == old @opening_purse
 
   // Each order gets all that it wants, or else all on the ice that suits it.

@@ -120,7 +120,7 @@ fn draw(game: Game, rows: Size) {
     :showing | :bidding | :sold => hall.show(game)
     :recap(lot) => recap.show_lots(game.week.auction, lot)
     :reasons(lot) => recap.show_reasons(game.week.auction, lot)
-    :takings => pages.takings(game.week)
+    :takings => pages.shop_page(game.week)
     :week_over => pages.result(game.week)
   }
 

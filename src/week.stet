@@ -153,15 +153,15 @@ pub spec fn Week.has_hearts_earned_by(self, before: Week) -> Bool {
   }
 }
 
-// The shop is as the day's trade left it, except that forfeits have been kept back from its
-// takings, as far as those go. The rest stays owed.
+// The fish and the orders are as the day's trade left them. The purse has gained the takings, less
+// the forfeits that are kept back from them, as far as they go. The rest stays owed.
 pub spec fn Week.has_traded_since(self, before: Week) -> Bool {
   (traded, takings) = after_trading(before.shop, before.day())
   owed = before.shop.debt + before.bonuses_at_stake()
   @takings == takings
-    and @kept_back == min(owed, takings.owed())
+    and @kept_back == min(owed, takings.exact_pounds())
     and @shop.debt == owed - @kept_back
-    and @shop.purse == traded.purse - @kept_back
+    and @shop.purse == before.shop.purse + takings.exact_pounds() - @kept_back
     and @shop.opening_purse == traded.opening_purse
     and @shop.stock == traded.stock
     and @shop.orders == traded.orders
@@ -170,7 +170,7 @@ pub spec fn Week.has_traded_since(self, before: Week) -> Bool {
 // The profit has gained all the day's takings, and lost the whole bonus of each missed order.
 pub spec fn Week.has_profit_earned_by(self, before: Week) -> Bool {
   @takings is some(takings)
-    and @shop.profit() == before.shop.profit() + takings.owed() - before.bonuses_at_stake()
+    and @shop.profit() == before.shop.profit() + takings.exact_pounds() - before.bonuses_at_stake()
 }
 
 // The bonuses of the orders that are due today, and that the fish on ice can't fill.
@@ -264,13 +264,15 @@ pub fn Week.close_morning(edit self) {
   require @takings is none
   proved require @takings is none, @auction.is_over(), @offers.is_empty()
   claim @auction.room.has_slept_since((old @auction).room)
-  claim @shop.purse >= (old @shop).purse
-  claim @has_traded_since(old self)
   claim @has_hearts_earned_by(old self)
-  claim @has_profit_earned_by(old self)
 
-  // The purse gains the takings, less what's kept back.
-  claim @takings is some(takings) and @shop.purse == (old @shop).purse + takings.owed() - @kept_back
+  // The rule for the day's money, which gives the exact purse and debt.
+  claim @has_traded_since(old self)
+
+  // These follow from that rule, and are here to catch a mistake in it: the day never costs the
+  // player cash, and no forfeit is lost or counted twice.
+  claim @shop.purse >= (old @shop).purse
+  claim @has_profit_earned_by(old self)
 
   // An order that was due is over, so it can't forfeit again. The rest keep the bonus that they
   // showed.

@@ -342,14 +342,14 @@ test "orders, hearts and forfeits agree with a plain ledger all week" (
   percent: u8,
   keys: [[Regular; 5]; 7],
 ) {
-  var week = Week.new(seed), hearts: List<Int> = [3, 3, 3, 3], owed = List<Order>()
+  var week = Week.new(seed), hearts: List<Int> = [3, 3, 3, 3], open = List<Order>()
   var debt = 0
   names: [Restaurant; 4] = [:grand_hotel, :salt_and_rye, :chez_odile, :net_loft]
   for day in Day.all {
     offered = week.offers.map(offer => offer.order)
     var marked = List<Order>()
     for at, name in names {
-      is_free = hearts[at] > 0 and owed.all(order => order.restaurant != name)
+      is_free = hearts[at] > 0 and open.all(order => order.restaurant != name)
       expect offered.count(order => order.restaurant == name) == if is_free { 1 } else { 0 }
     }
 
@@ -359,20 +359,20 @@ test "orders, hearts and forfeits agree with a plain ledger all week" (
       expect order.bonus == order.kg * order.pounds_per_kg * hearts[Int(who)] * 5 / 100
       if marked.has(order) {
         marked.retain(other => other != order)
-      } else if owed.size + marked.size < 3 {
+      } else if open.size + marked.size < 3 {
         marked.push(order)
       }
     }
 
     week.take_marked_offers()
-    owed += offered.filter(order => marked.has(order))
-    expect week.shop.orders == owed and week.all_hearts() == hearts
+    open += offered.filter(order => marked.has(order))
+    expect week.shop.orders == open and week.all_hearts() == hearts
 
-    var ice = copy week.shop.stock, still_owed = List<Order>(), missed_bonuses = 0
+    var ice = copy week.shop.stock, still_open = List<Order>(), missed_bonuses = 0
     (purse, profit) = (week.shop.purse, week.shop.profit())
     play_morning(edit week, :by_worth(percent))
     ice += week.auction.lots().filter(lot => lot.outcome == :won_by_player).map(lot => lot.crate)
-    for order in owed {
+    for order in open {
       at = names.find(order.restaurant) else panic("{order.restaurant}")
       kg = ice
         .filter(
@@ -385,7 +385,7 @@ test "orders, hearts and forfeits agree with a plain ledger all week" (
         hearts[at] = [0, 0, 0, 1, 2, 3][hearts[at]]
         missed_bonuses += order.bonus
       } else {
-        still_owed.push(Order { ..order, kg: order.kg - kg })
+        still_open.push(Order { ..order, kg: order.kg - kg })
       }
     }
 
@@ -395,12 +395,12 @@ test "orders, hearts and forfeits agree with a plain ledger all week" (
     expect week.shop.debt == debt
     expect week.shop.profit() == profit - week.spent() + takings - missed_bonuses
 
-    owed = still_owed
-    expect week.shop.orders == owed and week.all_hearts() == hearts
+    open = still_open
+    expect week.shop.orders == open and week.all_hearts() == hearts
     week = week.next_morning() else break
   }
 
-  expect owed.is_empty()
+  expect open.is_empty()
 }
 
 pub fn small_order(restaurant: Restaurant, species: Species, bonus: Pounds, due: Day) -> Order {
