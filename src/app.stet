@@ -62,11 +62,11 @@ pub fn App.bid(edit self, now: Duration) {
 
   // Nor does a bid move the hall on, or count as a first Q.
   claim if shown.is_on_lot_of(old @game) { @game.is_on_lot_of(shown) }
-  claim if @game.is_warned { (old @game).is_warned }
+  claim if @game.is_warned() { (old @game).is_warned() }
 
   @remember_screen(now)
   var seen = copy @before_change
-  if seen.bid() { @game = seen } else if seen.is_taking_bids() { @game.note_refusal() }
+  if seen.bid() { @game = seen } else if seen.is_taking_bids() { @game.note_refused_bid() }
 }
 
 fn App.remember_screen(edit self, now: Duration) {

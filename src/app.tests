@@ -36,5 +36,5 @@ test "a bid overrides a pass or a pause that hasn't been drawn yet" {
   was_drawn = each(true, false)
   app.bid(if was_drawn { 3s } else { 2s })
   expect app.game.week.shop.profit() == if was_drawn { 0 } else { -64 }
-  expect was_drawn or not app.game.is_paused
+  expect was_drawn or not app.game.is_paused()
 }

@@ -37,19 +37,21 @@ pub type Input =
   | reread
   | play_again
 
+type Pause =
+  | running
+  | paused
+  // The player has asked to quit in this pause, and been told that it would lose the week.
+  | warned
+
 pub type Game {
   pub readonly week: Week,
   pub readonly scene: Scene = :welcome,
-  pub readonly is_paused: Bool = false,
-  // Whether the player has asked to quit in this pause, and been told that it would lose the week.
-  pub readonly is_warned: Bool = false,
+  pause: Pause = :running,
   // Whether the player has tried to bid more than their purse for this lot.
-  pub readonly was_refused: Bool = false,
+  pub readonly was_bid_refused: Bool = false,
   // The restaurant whose offer the player has just tried to mark, with no room for it.
   pub readonly refused_mark: Regular? = none,
 }
-  // A warning never outlasts its pause.
-  claim if @is_warned { @is_paused }
   // The scene agrees with the week, which keeps a morning's steps in order.
   claim match @scene {
     :welcome | :briefing | :offers | :showing | :bidding =>
@@ -65,12 +67,13 @@ pub type Game {
     else => @week.offers.is_empty()
   }
 
-// The two games differ only in what the room can't see: the player's shop, and any refused bid.
+// The two games differ only in what the room can't see: the player's shop, takings, offers and
+// hearts, a refused bid or mark, and whether a pause has had its warning.
 pub spec fn Game.looks_like(self, other: Game) -> Bool {
-  @week.looks_like(other.week) and @scene == other.scene and @is_paused == other.is_paused
+  @week.looks_like(other.week) and @scene == other.scene and @is_paused() == other.is_paused()
 }
 
-pub spec fn Game.is_choosing(self) -> Bool { @scene == :offers and not @is_paused }
+pub spec fn Game.is_choosing(self) -> Bool { @scene == :offers and not @is_paused() }
 
 pub spec fn Game.is_in_hall(self) -> Bool { @scene is :showing | :bidding | :sold }
 
@@ -87,9 +90,13 @@ pub spec fn Game.is_looking_back(self) -> Bool { @scene is :recap(_) | :reasons(
 
 pub fn Game.new(seed: Seed) -> Game { Game { week: Week.new(seed) } }
 
+pub fn Game.is_paused(self) -> Bool { @pause != :running }
+
+pub fn Game.is_warned(self) -> Bool { @pause == :warned }
+
 // How long until the next beat, or none if the scene waits for the player.
 pub fn Game.beat_time(self) -> Duration? {
-  if @is_paused { return none }
+  if @is_paused() { return none }
   lot = @week.auction.lot
   match @scene {
     :showing => showing_time
@@ -98,13 +105,13 @@ pub fn Game.beat_time(self) -> Duration? {
   }
 }
 
-pub fn Game.is_taking_bids(self) -> Bool { @scene == :bidding and not @is_paused }
+pub fn Game.is_taking_bids(self) -> Bool { @scene == :bidding and not @is_paused() }
 
 // A week isn't saved, so it can't be thrown away without a warning.
 pub fn Game.can_quit(self) -> Bool {
-  claim if result and not @is_warned { @scene is :welcome | :week_over }
+  claim if result and not @is_warned() { @scene is :welcome | :week_over }
 
-  @is_warned or @scene is :welcome | :week_over
+  @is_warned() or @scene is :welcome | :week_over
 }
 
 // Enter waits for a mark, so that a stray one can't lose an offer that could have been taken.
@@ -130,10 +137,10 @@ pub fn Game.bid(edit self) -> Bool {
   true
 }
 
-pub fn Game.note_refusal(edit self) {
+pub fn Game.note_refused_bid(edit self) {
   claim identical(@week, old @week)
 
-  @was_refused = true
+  @was_bid_refused = true
 }
 
 // Whether this input throws a finished week away, and starts another.
@@ -164,7 +171,7 @@ pub fn Game.handle(edit self, input: Input) {
   // Apart from that trade, the orders change only when Enter takes the marked offers.
   claim if (old self).is_choosing() and input == :proceed {
     @week.shop.orders == before.shop.orders + before.marked_orders()
-  } else if (old self).restarts_on(input) and not (old @is_paused) {
+  } else if (old self).restarts_on(input) and not (old self).is_paused() {
     @week.shop.orders.is_empty() and @week.shop.debt == 0
   } else if before.takings is not none or @week.takings is none {
     @week.shop.orders == before.shop.orders
@@ -205,16 +212,19 @@ pub fn Game.handle(edit self, input: Input) {
 
   // The way back leads from the shop's page to the first sale, and does nothing anywhere else.
   claim if input == :reread {
-    goes_back = (old @scene) == :takings and not (old @is_paused)
+    goes_back = (old @scene) == :takings and not (old self).is_paused()
     identical(self, if goes_back { Game { ..old self, scene: :recap(0) } } else { old self })
   }
 
   // Only asking to quit brings the warning, and only carrying on takes it away.
-  claim @is_warned == (input == :ask_to_quit or ((old @is_warned) and input != :pause))
+  claim @is_warned() == (input == :ask_to_quit or ((old self).is_warned() and input != :pause))
 
-  if input == :pause { (@is_paused, @is_warned) = (not @is_paused, false) }
-  if input == :ask_to_quit { (@is_paused, @is_warned) = (true, true) }
-  if @is_paused { return }
+  if input == :pause {
+    @pause = if @is_paused() { :running } else { :paused }
+  }
+
+  if input == :ask_to_quit { @pause = :warned }
+  if @is_paused() { return }
   match (@scene, input) {
     (:welcome, :proceed) => @scene = :briefing
     (:briefing, :proceed) => @scene = :offers
@@ -266,7 +276,7 @@ fn Game.sit_out(edit self) {
 fn Game.leave_lot(edit self) {
   proved require @scene == :sold
 
-  @was_refused = false
+  @was_bid_refused = false
   if @week.auction.is_over() {
     @week.close_morning()
     @scene = :recap(0)

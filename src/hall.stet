@@ -125,11 +125,11 @@ fn offer(game: Game) {
   if game.scene == :showing { return verdict([run("Opening at £{price}")], "Get ready…") }
 
   if price > week.shop.purse {
-    style = Style { ..look.bad, reverse: game.was_refused }
+    style = Style { ..look.bad, reverse: game.was_bid_refused }
     verdict([run("£{price} is over your purse", style)], "You have £{week.shop.purse}")
   } else {
     gain = worth(week) - price
-    headline = if game.is_paused { "Paused at £{price}" } else { "SPACE buys at £{price}" }
+    headline = if game.is_paused() { "Paused at £{price}" } else { "SPACE buys at £{price}" }
     ui.label(headline, style: look.strong, align: :center)
     text = if gain < 0 { "You'd lose £{-gain}" } else { "You'd make £{gain}" }
     ui.label(text, style: look.gain_style(gain), align: :center)

@@ -223,7 +223,7 @@ test "a bid beyond the purse is refused, and the clock runs on" {
   player.press("\r")
   player.beat(" ")
   lot = player.app.game.week.auction.lot
-  expect player.app.game.was_refused and lot.is_open() and lot.price == lot.opening - 1
+  expect player.app.game.was_bid_refused and lot.is_open() and lot.price == lot.opening - 1
   expect player.shows("over your purse")
 }
 

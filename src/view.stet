@@ -47,7 +47,7 @@ pub fn show(edit app: App) {
   ui.with_size((columns, rows) => {
     // Nothing may be sold while the price is out of sight, so the game waits.
     if columns < min_columns or rows < min_rows {
-      if app.game.is_warned { read_pause_key(edit app) }
+      if app.game.is_warned() { read_pause_key(edit app) }
       read_quit_key(edit app)
       ask_for_room(app.game)
     } else {
@@ -99,7 +99,7 @@ fn is_letter(letter: Char) -> Bool {
 
 // The warning comes first, in case there's room for nothing else.
 fn ask_for_room(game: Game) {
-  if game.is_warned {
+  if game.is_warned() {
     ui.text("Q {quit_help(game)}. P carries on.", style: look.notice)
   }
 
@@ -138,7 +138,7 @@ fn header(game: Game) {
 
 fn footer(game: Game) {
   var runs = List<tui.Run>()
-  if game.is_paused {
+  if game.is_paused() {
     runs.push(run(" PAUSED ", Style { ..look.notice, reverse: true }))
   }
 
@@ -150,7 +150,7 @@ fn footer(game: Game) {
 }
 
 fn key_help(game: Game) -> List<(Str, Str)> {
-  if game.is_paused { return [("P", "carry on"), ("Q", quit_help(game))] }
+  if game.is_paused() { return [("P", "carry on"), ("Q", quit_help(game))] }
 
   keys: List<(Str, Str)> = match game.scene {
     :welcome => [("Enter", "begin")]
@@ -179,5 +179,5 @@ fn key_help(game: Game) -> List<(Str, Str)> {
 }
 
 fn quit_help(game: Game) -> Str {
-  if game.is_warned { "again to quit, and lose this week" } else { "quit" }
+  if game.is_warned() { "again to quit, and lose this week" } else { "quit" }
 }

@@ -246,7 +246,7 @@ test "just the second Q of a pause quits, and the warning shows from the first" 
     if player.session.has_quit() { return }
     if move is :q | :alt_q { has_had_q = true }
     expect player.is_warned() == has_had_q
-    if has_had_q { expect player.app.game.is_paused }
+    if has_had_q { expect player.app.game.is_paused() }
   }
 }
 
