@@ -149,75 +149,25 @@ pub spec fn Game.restarts_on(self, input: Input) -> Bool {
 }
 
 pub fn Game.handle(edit self, input: Input) {
-  spec before = old @week
+  spec before = old self
 
   // Only a bid takes money from the purse.
-  claim (old self).restarts_on(input) or @week.shop.purse >= before.shop.purse
+  claim before.restarts_on(input) or @week.shop.purse >= before.week.shop.purse
 
-  // All else that touches the purse or the fish is a day's trade, as the morning closes.
-  claim if before.takings is none and @week.takings is not none {
-    @week.has_traded_since(before)
+  // The day's trade comes as the morning closes, and at no other time.
+  claim if @week.has_closed_since(before.week) {
+    @week.has_traded_since(before.week)
+      and @week.has_profit_earned_by(before.week)
+      and @week.has_hearts_earned_by(before.week)
   } else {
-    (old self).restarts_on(input) or @week.shop.holds_same_as(before.shop)
+    @keeps_holdings_of(before, input) and @has_orders_taken_since(before, input)
   }
 
-  // A missed order costs the profit its bonus at that trade, whatever is sold, and never again.
-  claim if before.takings is none and @week.takings is not none {
-    @week.has_profit_earned_by(before)
-  } else {
-    (old self).restarts_on(input) or @week.shop.profit() == before.shop.profit()
-  }
-
-  // Apart from that trade, the orders change only when Enter takes the marked offers.
-  claim if (old self).is_choosing() and input == :proceed {
-    @week.shop.orders == before.shop.orders + before.marked_orders()
-  } else if (old self).restarts_on(input) and not (old self).is_paused() {
-    @week.shop.orders.is_empty() and @week.shop.debt == 0
-  } else if before.takings is not none or @week.takings is none {
-    @week.shop.orders == before.shop.orders
-  }
-
-  // Hearts change only at that trade, until a new week.
-  claim if before.takings is none and @week.takings is not none {
-    @week.has_hearts_earned_by(before)
-  } else {
-    (old self).restarts_on(input) or @week.has_same_hearts_as(before)
-  }
-
-  // On the page of offers the terms never change, and a mark changes only at its own restaurant's
-  // digit.
-  claim if (old @scene) == :offers and @scene == :offers {
-    @week.offers.size == before.offers.size and every at, offer in before.offers {
-      @week.offers[at] == offer
-        or (input is :mark(who)
-          and offer.order.restaurant == who
-          and @week.offers[at].order == offer.order)
-    }
-  }
-
-  // A stray Enter can't lose an offer that could have been taken.
-  claim if (old self).is_choosing() and input == :proceed {
-    has_choice = before.offers.size > 0 and before.shop.orders.size < 3
-    if has_choice and before.marked_orders().size == 0 {
-      identical(self, old self)
-    } else {
-      @scene == :showing
-    }
-  }
-
-  // A finished lot stays as it is until the player moves on.
-  claim if (old @scene) == :sold and input != :proceed {
-    @scene == :sold and identical(@week, before)
-  }
-
-  // The way back leads from the shop's page to the first sale, and does nothing anywhere else.
-  claim if input == :reread {
-    goes_back = (old @scene) == :takings and not (old self).is_paused()
-    identical(self, if goes_back { Game { ..old self, scene: :recap(0) } } else { old self })
-  }
+  claim @follows_offer_rules(before, input)
+  claim @follows_scene_rules(before, input)
 
   // Only asking to quit brings the warning, and only carrying on takes it away.
-  claim @is_warned() == (input == :ask_to_quit or ((old self).is_warned() and input != :pause))
+  claim @is_warned() == (input == :ask_to_quit or (before.is_warned() and input != :pause))
 
   if input == :pause {
     @pause = if @is_paused() { :running } else { :paused }
@@ -294,4 +244,65 @@ fn Game.sleep(edit self) {
   } else {
     @scene = :week_over
   }
+}
+
+// The rest of this file is the rules that `Game.handle` claims. In each, `self` is the game that
+// `input` has made of `before`.
+
+// The money, the fish and the hearts stay as they are, until a new week.
+spec fn Game.keeps_holdings_of(self, before: Game, input: Input) -> Bool {
+  before.restarts_on(input)
+    or (@week.shop.holds_same_as(before.week.shop)
+      and @week.shop.profit() == before.week.shop.profit()
+      and @week.has_same_hearts_as(before.week))
+}
+
+// The orders change only when Enter takes the marked offers. A new week starts with nothing owed.
+spec fn Game.has_orders_taken_since(self, before: Game, input: Input) -> Bool {
+  if before.is_choosing() and input == :proceed {
+    @week.shop.orders == before.week.shop.orders + before.week.marked_orders()
+  } else if before.restarts_on(input) and not before.is_paused() {
+    @week.shop.orders.is_empty() and @week.shop.debt == 0
+  } else {
+    @week.shop.orders == before.week.shop.orders
+  }
+}
+
+spec fn Game.follows_offer_rules(self, before: Game, input: Input) -> Bool {
+  // The terms never change, and a mark changes only at its own restaurant's digit.
+  keeps_terms = if before.scene == :offers and @scene == :offers {
+    @week.offers.size == before.week.offers.size and every at, offer in before.week.offers {
+      @week.offers[at] == offer
+        or (input is :mark(who)
+          and offer.order.restaurant == who
+          and @week.offers[at].order == offer.order)
+    }
+  }
+
+  // A stray Enter can't lose an offer that could have been taken.
+  waits_for_mark = if before.is_choosing() and input == :proceed {
+    has_choice = before.week.offers.size > 0 and before.week.shop.orders.size < 3
+    if has_choice and before.week.marked_orders().size == 0 {
+      identical(self, before)
+    } else {
+      @scene == :showing
+    }
+  }
+
+  keeps_terms and waits_for_mark
+}
+
+spec fn Game.follows_scene_rules(self, before: Game, input: Input) -> Bool {
+  // A finished lot stays as it is until the player moves on.
+  stays_on_lot = if before.scene == :sold and input != :proceed {
+    @scene == :sold and identical(@week, before.week)
+  }
+
+  // The way back leads from the shop's page to the first sale, and does nothing anywhere else.
+  rereads_from_shop = if input == :reread {
+    goes_back = before.scene == :takings and not before.is_paused()
+    identical(self, if goes_back { Game { ..before, scene: :recap(0) } } else { before })
+  }
+
+  stays_on_lot and rereads_from_shop
 }

@@ -153,6 +153,11 @@ pub spec fn Week.has_hearts_earned_by(self, before: Week) -> Bool {
   }
 }
 
+// The morning was still open then, and has closed now.
+pub spec fn Week.has_closed_since(self, before: Week) -> Bool {
+  before.takings is none and @takings is not none
+}
+
 // The fish and the orders are as the day's trade left them. The purse has gained the takings, less
 // the forfeits that are kept back from them, as far as they go. The rest stays owed.
 pub spec fn Week.has_traded_since(self, before: Week) -> Bool {
