@@ -9,7 +9,7 @@ import ./game { Game }
 import ./harbor
 import ./look { line, run }
 import ./pixels
-import ./shop { Order, Shop, total_kg }
+import ./shop { Order, Shop, counter_limit, total_kg }
 import ./week { Week }
 
 pub fn show(game: Game) {
@@ -27,11 +27,8 @@ pub fn show(game: Game) {
   shop_row(game.week)
 }
 
-// What the crate on the clock adds to the player's shop. Once the player has won it, that's over.
-fn appraisal(week: Week) -> shop.Outlook? {
-  lot = week.auction.lot
-  if lot.outcome == :won_by_player { none } else { week.shop.appraise(lot.crate, week.day()) }
-}
+// What buying the crate on the clock would add to the player's shop.
+fn appraisal(week: Week) -> shop.Outlook { week.shop.appraise(week.auction.lot.crate, week.day()) }
 
 fn crate_panel(week: Week) {
   crate = week.auction.lot.crate
@@ -46,12 +43,13 @@ fn crate_panel(week: Week) {
     line([look.pips(crate.freshness), run(" {keeps}")], :center)
     ui.canvas((edit frame) => fish_art.draw(edit frame, crate))
     ui.label("Market value £{crate.market_value()}", align: :center)
-    if appraisal(week) is some(outlook) {
-      ui.label("Worth £{outlook.pounds} to you", style: look.notice, align: :center)
-      ui.label(prospects(crate, outlook), style: look.quiet, align: :center)
-    } else {
+    if week.auction.lot.outcome == :won_by_player {
       ui.label("It's yours!", style: look.good, align: :center)
       ui.label("")
+    } else {
+      outlook = appraisal(week)
+      ui.label("Worth £{outlook.pounds} to you", style: look.notice, align: :center)
+      ui.label(prospects(crate, outlook), style: look.quiet, align: :center)
     }
   })
 }
@@ -75,12 +73,12 @@ fn clock_panel(game: Game) {
     ui.label(warning else "", style: look.bad, align: :center)
     ui.canvas(height: :fixed(1), (edit frame) => draw_gauge(edit frame, game))
     match lot.outcome {
-      none => offer(game)
-      some(:withdrawn) => verdict([run("Withdrawn at £{lot.price}")], "No bids.")
-      some(:won_by_player) => verdict([run("SOLD to you, £{lot.price}", look.good)], "")
+      none => open_lot_caption(game)
+      some(:withdrawn) => clock_caption([run("Withdrawn at £{lot.price}")], "No bids.")
+      some(:won_by_player) => clock_caption([run("SOLD to you, £{lot.price}", look.good)], "")
       some(:won_by_rival(_)) => {
         name = look.buyer_name(week.auction.buyer(lot))
-        verdict([run("SOLD to "), name, run(", £{lot.price}")], "")
+        clock_caption([run("SOLD to "), name, run(", £{lot.price}")], "")
       }
     }
   })
@@ -94,18 +92,19 @@ fn price_color(game: Game) -> Color {
     some(:rival(who)) => look.color_of(who)
     none if game.scene != :bidding => :numbered(244)
     none if week.auction.lot.price > week.shop.purse => :red
-    none => if week.auction.lot.price <= worth(week) { :green } else { :yellow }
+    none => if week.auction.lot.price <= appraisal(week).pounds { :green } else { :yellow }
   }
-}
-
-fn worth(week: Week) -> Int {
-  week.shop.appraise(week.auction.lot.crate, week.day()).pounds
 }
 
 // A bar that drains from the opening price to the reserve. Its green end is the prices that pay.
 fn draw_gauge(edit frame: Frame, game: Game) {
   lot = game.week.auction.lot
-  good_price = if game.scene == :sold { 0 } else { min(worth(game.week), game.week.shop.purse) }
+  good_price = if game.scene == :sold {
+    0
+  } else {
+    min(appraisal(game.week).pounds, game.week.shop.purse)
+  }
+
   cells = frame.columns - 2
   for cell in 0..cells {
     price = lot.reserve + (lot.opening - lot.reserve) * (cell + 1) / cells
@@ -114,21 +113,24 @@ fn draw_gauge(edit frame: Frame, game: Game) {
   }
 }
 
-fn verdict(take headline: List<tui.Run>, remark: Str) {
+// The two rows under the clock's gauge.
+fn clock_caption(take headline: List<tui.Run>, remark: Str) {
   line(headline, :center)
   ui.label(remark, style: look.quiet, align: :center)
 }
 
-fn offer(game: Game) {
+fn open_lot_caption(game: Game) {
   week = game.week
   price = week.auction.lot.price
-  if game.scene == :showing { return verdict([run("Opening at £{price}")], "Get ready…") }
+  if game.scene == :showing {
+    return clock_caption([run("Opening at £{price}")], "Get ready…")
+  }
 
   if price > week.shop.purse {
     style = Style { ..look.bad, reverse: game.was_bid_refused }
-    verdict([run("£{price} is over your purse", style)], "You have £{week.shop.purse}")
+    clock_caption([run("£{price} is over your purse", style)], "You have £{week.shop.purse}")
   } else {
-    gain = worth(week) - price
+    gain = appraisal(week).pounds - price
     headline = if game.is_paused() { "Paused at £{price}" } else { "SPACE buys at £{price}" }
     ui.label(headline, style: look.strong, align: :center)
     text = if gain < 0 { "You'd lose £{-gain}" } else { "You'd make £{gain}" }
@@ -165,7 +167,7 @@ fn species_row(week: Week) {
 
   line([
     run(" {species.title}: ", look.strong),
-    run("{held_kg} kg on ice · counter limit {week.day().scale(species.counter_kg)} kg · {sale}"),
+    run("{held_kg} kg on ice · counter limit {counter_limit(species, week.day())} kg · {sale}"),
   ])
 }
 

@@ -10,7 +10,7 @@ import ./look { line, run }
 import ./persona { Persona }
 import ./quay
 import ./restaurants { Regular, regulars }
-import ./shop { Delivery, Takings, total_kg }
+import ./shop { Delivery, Takings, counter_limit, total_kg }
 import ./week { Week }
 
 pub fn welcome(week: Week) {
@@ -45,7 +45,7 @@ pub fn briefing(week: Week) {
       ui.styled_text([run("{week.weather.title}. ", look.strong), run(week.weather.report)])
       heading("Your counter can sell this much today")
       ui.label(Species.all.map(species => species.title.pad_end(10)).join("").trim_end())
-      limits = Species.all.map(species => "{week.day().scale(species.counter_kg)} kg".pad_end(10))
+      limits = Species.all.map(species => "{counter_limit(species, week.day())} kg".pad_end(10))
       ui.label(limits.join("").trim_end())
       heading("On your ice")
       ui.text(ice_list(week.shop.stock))

@@ -90,6 +90,7 @@ spec fn kg_sent(deliveries: [Delivery], species: Species, days: Int) -> Int {
   deliveries.sum(delivery => kg_lasting(delivery.sent, species, days))
 }
 
+// The claims check `counter_limit` against this, so neither may call the other.
 spec fn demand(species: Species, day: Day) -> Int { species.counter_kg * day.trade_percent / 100 }
 
 pub type Shop {
@@ -284,6 +285,9 @@ fn deliver(edit stock: List<Crate>, order: Order) -> Delivery {
   Delivery { order, sent, kg, pounds: kg * order.pounds_per_kg + bonus }
 }
 
+// The most that a shop's walk-in customers buy on this day.
+pub fn counter_limit(species: Species, day: Day) -> Kilos { day.scale(species.counter_kg) }
+
 fn serve_counter(edit stock: List<Crate>, day: Day) -> List<Crate> {
   claim splits_into(old stock, stock, result)
   claim every kind: Species {
@@ -297,7 +301,7 @@ fn serve_counter(edit stock: List<Crate>, day: Day) -> List<Crate> {
       kg_of(sold, kind, :tired) == if Int(kind) < at { salable_kg(old stock, kind, day) } else { 0 }
     }
 
-    drawn = draw(edit stock, species, :tired, day.scale(species.counter_kg))
+    drawn = draw(edit stock, species, :tired, counter_limit(species, day))
     prove Int(species) == at
     prove kg_of(drawn, species, :tired) == weight(drawn)
     prove weight(drawn) == salable_kg(old stock, species, day)
