@@ -78,7 +78,8 @@ not in "Worth to you" or "They guess". Rivals are handed their orders, and have 
 | S | Sits this lot out |
 | Arrows, W | In the recap, choose a lot and see every rival's sums |
 | R | On your shop's page, goes back to that morning's recap |
-| P or Esc | Pauses |
+| N | On the last screen, starts a new week |
+| P or Esc | Pauses, or carries on |
 | Q | Pauses and warns, since a week isn't saved. A second Q in the same pause quits. On the welcome screen and the last screen, one is enough |
 
 A Q that you hold down repeats, so it counts as the second Q too, and quits.
