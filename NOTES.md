@@ -20,7 +20,7 @@
 10. Hearts change only when an order that I took is filled or missed, and once for each order.
 11. Each order that I take and miss lowers my profit by exactly the bonus that it showed, once,
     whatever I sell. There's no other forfeit.
-12. No single keystroke but Ctrl-C loses a week. A held key repeats, and each repeat is a keystroke.
+12. No single keystroke but Ctrl-C loses a week.
 13. Nothing on any screen is cut off at 80 by 24 or larger, however I play.
 
 ## Other rules that a player would notice
