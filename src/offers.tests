@@ -1,5 +1,5 @@
 import ./calendar { Day }
-import ./player { Boldness, Player, at_the_offers, in_the_hall }
+import ./player { Boldness, Player, at_the_offers, in_the_hall, take_all }
 import ./shop { Shop }
 import ./week { Seed }
 
@@ -135,7 +135,7 @@ test "when no restaurant has an offer, the page says why, and Enter goes in" {
 }
 
 test "a player who sits out the week changes neither the rivals nor their purse by taking offers" {
-  (keys, hearts) = each(("x", "♥♥♥♡♡"), ("1234\r", "♡♡♡♡♡"))
+  (keys, hearts) = each(("x", "♥♥♥♡♡"), (take_all, "♡♡♡♡♡"))
   var player = at_the_offers(21), prices = List<Int>(), departures = 0
   while player.app.game.scene != :week_over {
     if player.app.game.scene == :offers { player.press(keys) }

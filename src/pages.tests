@@ -169,6 +169,17 @@ test "the day's accounts show what was sold, paid and spoiled" {
   expect player.shows("Tuesday morning") and player.shows("Mackerel 6 kg fair")
 }
 
+test "the first crate in README.md earns what it says there" {
+  var player = at_the_offers(21)
+  player.buy_lots("4\r", [(1, 40)])
+  expect player.accounts() == [
+    "The Net Loft 6/6 kg cod, filled +£62",
+    "Counter 1 kg +£4",
+    "Paid at the auction -£40",
+    "Your purse is now £147 +£26",
+  ]
+}
+
 test "every day's accounts add up on the screen, and list just what spoiled" {
   set_time_limit(120s)
   var player = in_the_hall(3), delivered_kg = 0, spoiled_kg = 0
