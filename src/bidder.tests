@@ -10,7 +10,7 @@ pub type Bidder =
   // Bids at this share of each crate's market value, whatever the shop needs.
   | by_market(percent: Size)
   // Pays the opening price for one lot a morning, at that day's position in the catch.
-  | blind(positions: [u8; 7])
+  | blind(positions: List<u8>)
 
 // The most that the bidder would pay for the lot on the clock. No price falls to 0.
 pub fn Bidder.limit(self, week: Week) -> Int {

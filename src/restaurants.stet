@@ -1,6 +1,5 @@
 // The restaurants on the quay. Any of them may order from a rival, and the first four are also the
 // player's regulars.
-import arrays
 
 pub table Restaurant | title: Str {
   grand_hotel        | "Grand Hotel"
@@ -17,7 +16,7 @@ pub const regular_count = 4
 
 pub type Regular = Restaurant where Int(it) < regular_count
 
-pub const regulars: [Regular; regular_count] = arrays.filled_by(at => Restaurant.all[at])
+pub const regulars: List<Regular> = Restaurant.all.filter_map(who => Regular.of(who))
 
 // The regular's number on the page of offers, and the key that marks its offer.
 pub fn digit_of(who: Regular) -> Char { Char(u8(Int('1') + Int(who))) }

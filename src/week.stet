@@ -1,5 +1,4 @@
 // A week of mornings, which joins the player's shop to each day's auction.
-import arrays
 import random { Rng }
 import ./auction { Auction }
 import ./calendar { Day }
@@ -124,6 +123,12 @@ pub fn Week.hearts(self, who: Regular) -> Hearts {
   takings = @takings else return hearts
   delivery = takings.deliveries.first_where(sent => sent.order.restaurant == who) else return hearts
   dealings.hearts_after(hearts, delivery, @day())
+}
+
+fn Week.current_goodwill(self) -> Goodwill {
+  var goodwill = @goodwill
+  for who in regulars { goodwill[Int(who)] = @hearts(who) }
+  goodwill
 }
 
 pub spec fn Week.has_same_hearts_as(self, other: Week) -> Bool {
@@ -310,8 +315,7 @@ pub fn Week.next_morning(self) -> Week? {
       and identical(tomorrow.auction.room, @auction.room)
   }
 
-  goodwill: Goodwill = arrays.map(regulars, who => @hearts(who))
-  dawn(@seed, try @day().next(), @shop, goodwill, @auction.rivals, @auction.room)
+  dawn(@seed, try @day().next(), @shop, @current_goodwill(), @auction.rivals, @auction.room)
 }
 
 // An order that's due today and still short, if the open lot is the morning's last that suits it.

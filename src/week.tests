@@ -1,4 +1,3 @@
-import arrays
 import ./bidder { Bidder, play_morning, play_week, take_offers }
 import ./fish { Freshness, Species, percent_of }
 import ./lot { Lot }
@@ -103,7 +102,7 @@ test "rivals treat two players alike who bid alike, whatever their purses and or
   var poor = Week.new(seed), rich = Week.new(seed)
   poor.shop = Shop.new(3000)
   rich.shop = rich_shop()
-  bidder = Bidder.blind(arrays.map(wanted, number => number % 10))
+  bidder = Bidder.blind(wanted.map(number => number % 10))
   expect play_week(poor, bidder).map(week => week.auction.lots())
     == play_week(rich, bidder, takes_offers: false).map(week => week.auction.lots())
 }
